@@ -1,0 +1,65 @@
+// In these tests a job is a word, and it needs each of its letters.
+fn letters(job: Str) -> List<Char> { job.char_list() }
+
+fn layout_of(places: Str) -> List<Char?> {
+  places.char_list().map(c => if c == '.' { none } else { some(c) })
+}
+
+// Describes each job's changes, as in "0:+a 1:-b+c". A "." in `loaded` is an empty place.
+fn changes(jobs: Str, capacity: Size, loaded: Str = "") -> List<Text> {
+  plan(jobs.split(' ').list(), letters, capacity, layout_of(loaded)).steps.map(step => {
+    step.changes
+      .map(change => match change.remove {
+        some(removed) => "{change.place}:-{removed}+{change.load}"
+        none => "{change.place}:+{change.load}"
+      })
+      .join(" ")
+  })
+}
+
+test "it gives up what's needed furthest ahead, and not what was used longest ago" {
+  expect changes("a b c a b", 2) == ["0:+a", "1:+b", "1:-b+c", "", "0:-a+b"]
+}
+
+test "it doesn't remove one of a job's needs to make room for another" {
+  expect changes("ca b b", 2, "ab") == ["1:-b+c", "0:-a+b", ""]
+  expect changes("cd ab", 2, "ab") == ["0:-a+c 1:-b+d", "0:-c+a 1:-d+b"]
+}
+
+test "empty places are filled, lowest first, before anything is removed" {
+  expect changes("abc d", 4, ".x.") == ["0:+a 2:+b 3:+c", "0:-a+d"]
+}
+
+test "a step says where each need is, and a repeated need takes one place" {
+  planned = plan(["abab", "", "cbc"], letters, 2)
+  expect planned.steps.map(step => step.places) == [[0, 1, 0, 1], [], [0, 1, 0]]
+  expect planned.load_count() == 3
+}
+
+test "a second copy of a loaded thing is a spare" {
+  expect changes("c ab", 3, "aab") == ["1:-a+c", ""]
+  expect changes("b c", 2, "aa") == ["0:-a+b", "0:-b+c"]
+}
+
+test "there may be no jobs, no places, or more places than would fit in memory" {
+  expect plan(List<Str>(), letters, 3).steps.is_empty()
+  expect changes(" ", 0) == ["", ""]
+  expect changes("ab c", 1 << 56) == ["0:+a 1:+b", "2:+c"]
+}
+
+test "the first job that needs more than fits is named" {
+  expect changes("ab abca abcd", 2) fails Refusal.too_big(job: 1, needed: 3, capacity: 2)
+  expect changes("a", 0) fails Refusal.too_big(job: 0, needed: 1, capacity: 0)
+}
+
+test "a thing can't start beyond the capacity, but an empty place there is ignored" {
+  expect changes("abc", 2, "a.b") fails Refusal.no_such_place(place: 2, capacity: 2)
+  expect changes("b", 1, "a..") == ["0:-a+b"]
+}
+
+test "a refusal explains itself" {
+  too_big = Refusal.too_big(job: 4, needed: 7, capacity: 6)
+  no_such_place = Refusal.no_such_place(place: 6, capacity: 6)
+  expect "{too_big}" == "job 4 needs 7 places, but the capacity is 6"
+  expect "{no_such_place}" == "something is loaded in place 6, but the capacity is 6"
+}
