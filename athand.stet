@@ -16,8 +16,8 @@ pub data Change<Thing> { place: Size, remove: Thing?, load: Thing }
 // order that they were given.
 pub data Step<Thing> { changes: List<Change<Thing>>, places: List<Size> }
 
-// There's a step for each job, in order.
-pub data Plan<Thing> { steps: List<Step<Thing>> }
+// `start` is the layout before the first job, and there's a step for each job, in order.
+pub data Plan<Thing> { start: List<Thing?>, steps: List<Step<Thing>> }
 
 // `too_big` has the position of the first job that needs more than fits, and how many different
 // things it needs. `no_such_place` means that something is said to be loaded beyond the capacity.
@@ -48,10 +48,36 @@ pub fn plan<Job, Thing: Key + Copy + Owned>(
 ) -> Plan<Thing> fails Refusal {
   lists = jobs.map(needs)
   check_fit(lists, capacity, loaded)
-  Plan { steps: machine.run(lists, capacity, loaded) }
+  start = loaded.first_items(capacity)
+  Plan { start, steps: machine.run(lists, capacity, start) }
 }
 
 pub fn Plan.load_count(self) -> Int { @steps.sum(step => step.changes.size) }
+
+// Returns what's in each place while a job runs. This replays the plan up to that job, so to visit
+// every job of a long plan, keep one layout and call each step's `apply_to` on it.
+pub fn Plan.layout_during<Thing: Copy + Owned>(self, job: Size) -> List<Thing?> {
+  require job < @steps.size
+
+  replay(@start, @steps[..job + 1])
+}
+
+// Returns what's left in each place after the last job, which can be the next plan's `loaded`.
+pub fn Plan.final_layout<Thing: Copy + Owned>(self) -> List<Thing?> { replay(@start, @steps) }
+
+// Makes this step's changes to a layout, and lengthens it if they use a place past its end.
+pub fn Step.apply_to<Thing: Copy + Owned>(self, edit layout: List<Thing?>) {
+  for change in @changes {
+    layout.grow_to(change.place + 1, none)
+    layout[change.place] = change.load
+  }
+}
+
+fn replay<Thing: Copy + Owned>(start: [Thing?], steps: [Step<Thing>]) -> List<Thing?> {
+  var layout = copy start
+  for step in steps { step.apply_to(edit layout) }
+  layout
+}
 
 fn check_fit<Thing: Key + Copy + Owned>(needs: [List<Thing>], capacity: Size, loaded: [Thing?]) {
   for place in capacity..loaded.size {

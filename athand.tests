@@ -63,3 +63,19 @@ test "a refusal explains itself" {
   expect "{too_big}" == "job 4 needs 7 places, but the capacity is 6"
   expect "{no_such_place}" == "something is loaded in place 6, but the capacity is 6"
 }
+
+test "a plan shows what's in each place during any job" {
+  planned = plan(["a", "bc", "ad"], letters, 3, layout_of(".x"))
+  expect planned.start == layout_of(".x")
+  expect planned.layout_during(0) == layout_of("ax")
+  expect planned.layout_during(1) == layout_of("acb")
+  expect planned.layout_during(2) == layout_of("adb")
+}
+
+test "the next plan can start from what the last one left" {
+  monday = plan(["ab", "c"], letters, 2)
+  expect monday.final_layout() == layout_of("cb")
+
+  idle = plan(List<Str>(), letters, 2, monday.final_layout())
+  expect plan(["bc"], letters, 2, idle.final_layout()).load_count() == 0
+}

@@ -14,14 +14,14 @@ type Machine<Thing: Key> {
   full_below: Size = 0,  // The places below this one are all filled.
 }
 
-// Returns a step for each job. Every job has to fit.
+// Returns a step for each job. Every job has to fit, and so does `loaded`.
 pub fn run<Thing: Key + Copy + Owned>(
   needs: [List<Thing>],
   capacity: Size,
   loaded: [Thing?],
 ) -> List<Step<Thing>> {
   ahead = Lookahead.new(needs)
-  var machine = Machine.new(capacity, loaded.first_items(capacity), ahead.first, needs.size)
+  var machine = Machine.new(capacity, loaded, ahead.first, needs.size)
   var steps = List<Step<Thing>>()
   for job, things in needs {
     changes = machine.load_missing(things, job)
