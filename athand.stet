@@ -8,6 +8,7 @@
 pub module
 
 import ./core/machine
+import ./core/savings
 
 // Take `remove` out of the place, unless that's none, and then put `load` in.
 pub data Change<Thing> { place: Size, remove: Thing?, load: Thing }
@@ -50,6 +51,20 @@ pub fn plan<Job, Thing: Key + Copy + Owned>(
   check_fit(lists, capacity, loaded)
   start = loaded.first_items(capacity)
   Plan { start, steps: machine.run(lists, capacity, start) }
+}
+
+// Shows how the loads would fall with more places, which would start empty. Item 0 is the number of
+// loads in `plan`'s answer, item 1 is the number with one extra place, and so on. The list ends
+// where no more places would help. It takes and refuses the same arguments as `plan`.
+pub fn loads_by_extra_places<Job, Thing: Key + Copy + Owned>(
+  jobs: [Job],
+  needs: fn(Job) -> List<Thing>,
+  capacity: Size,
+  loaded: [Thing?] = [],
+) -> List<Int> fails Refusal {
+  lists = jobs.map(needs)
+  check_fit(lists, capacity, loaded)
+  savings.loads_by_extra_places(lists, capacity, loaded)
 }
 
 pub fn Plan.load_count(self) -> Int { @steps.sum(step => step.changes.size) }

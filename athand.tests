@@ -79,3 +79,11 @@ test "the next plan can start from what the last one left" {
   idle = plan(List<Str>(), letters, 2, monday.final_layout())
   expect plan(["bc"], letters, 2, idle.final_layout()).load_count() == 0
 }
+
+test "loads fall with each extra place, until each thing is loaded at most once" {
+  jobs = "a b c d a b e a b c d e".split(' ').list()
+  expect loads_by_extra_places(jobs, letters, 1) == [12, 9, 7, 6, 5]
+  expect loads_by_extra_places(jobs, letters, 3, layout_of("e.a")) == [6, 4, 3]
+  expect loads_by_extra_places(jobs, letters, 1 << 56) == [5]
+  expect loads_by_extra_places(List<Str>(), letters, 0) == [0]
+}

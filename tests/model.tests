@@ -67,6 +67,19 @@ fn check(jobs: [List<Int>], capacity: Size, loaded: [Int?]) {
   plan = athand.plan(jobs, itself, capacity, loaded)
   expect carry_out(plan, jobs, capacity, loaded) == plan.load_count()
   expect plan.load_count() == fewest_by_search(jobs, capacity, loaded)
+
+  falling = athand.loads_by_extra_places(jobs, itself, capacity, loaded)
+  for extra, loads in falling {
+    expect loads == fewest_by_search(jobs, capacity + extra, loaded)
+  }
+
+  for extra in 1..falling.size { expect falling[extra] < falling[extra - 1] }
+  expect falling.last() == fewest_by_search(jobs, 6, loaded)
+}
+
+fn check_refused(jobs: [List<Int>], capacity: Size, loaded: [Int?], expected: Refusal) {
+  expect athand.plan(jobs, itself, capacity, loaded) fails expected
+  expect athand.loads_by_extra_places(jobs, itself, capacity, loaded) fails expected
 }
 
 test "any input gets the best plan, or the right refusal" (
@@ -78,9 +91,7 @@ test "any input gets the best plan, or the right refusal" (
   loaded = given_loaded.map(held => held.map(thing => Int(thing)))
   for place, held in loaded {
     if held is not none and place >= capacity {
-      expect athand.plan(jobs, itself, capacity, loaded) fails Refusal.no_such_place(
-        place, capacity,
-      )
+      check_refused(jobs, capacity, loaded, Refusal.no_such_place(place, capacity))
       return
     }
   }
@@ -88,9 +99,7 @@ test "any input gets the best plan, or the right refusal" (
   for job, things in jobs {
     needed = size_of(bits(things))
     if needed > capacity {
-      expect athand.plan(jobs, itself, capacity, loaded) fails Refusal.too_big(
-        job, needed, capacity,
-      )
+      check_refused(jobs, capacity, loaded, Refusal.too_big(job, needed, capacity))
       return
     }
   }
@@ -112,5 +121,25 @@ test "a busy day gets the best plan" {
     })
 
     check(jobs, capacity, loaded)
+  }
+}
+
+// These are too large to search, and take the binary search for savings several levels deep.
+test "with many things, each extra place saves what a plan with that place does" {
+  var rng = random.new(2)
+  for _ in 0..40 {
+    capacity = 1 + rng.below(6)
+    thing_count = 10 + rng.below(50)
+    jobs = List.filled_by(rng.below(200), _ => {
+      List.filled_by(rng.below(capacity + 1), _ => Int(rng.below(1 + rng.below(thing_count))))
+    })
+
+    loaded = List.filled_by(rng.below(capacity + 1), _ => some(Int(rng.below(thing_count))))
+    var planned = List.filled_by(thing_count + 1, extra => {
+      athand.plan(jobs, itself, capacity + extra, loaded).load_count()
+    })
+
+    planned.dedup()
+    expect athand.loads_by_extra_places(jobs, itself, capacity, loaded) == planned
   }
 }
