@@ -9,6 +9,8 @@ pub module
 
 import ./core/machine
 import ./core/savings
+import ./lemmas/counting
+import ./rules { all_fits, is_first_too_big, is_within }
 
 // Take `remove` out of the place, unless that's none, and then put `load` in.
 pub data Change<Thing> { place: Size, remove: Thing?, load: Thing }
@@ -47,6 +49,15 @@ pub fn plan<Job, Thing: Key + Copy + Owned>(
   capacity: Size,
   loaded: [Thing?] = [],
 ) -> Plan<Thing> fails Refusal {
+  spec wanted = jobs.map(needs)
+
+  claim succeeds == all_fits(wanted, capacity, loaded)
+  claim if fails and is_within(loaded, capacity) {
+    fails Refusal.too_big(job, needed, limit)
+      and limit == capacity
+      and is_first_too_big(wanted, job, needed, capacity)
+  }
+
   lists = jobs.map(needs)
   check_fit(lists, capacity, loaded)
   start = loaded.first_items(capacity)
@@ -95,13 +106,23 @@ fn replay<Thing: Copy + Owned>(start: [Thing?], steps: [Step<Thing>]) -> List<Th
 }
 
 fn check_fit<Thing: Key + Copy + Owned>(needs: [List<Thing>], capacity: Size, loaded: [Thing?]) {
+  claim succeeds == all_fits(needs, capacity, loaded)
+  claim if fails and is_within(loaded, capacity) {
+    fails Refusal.too_big(job, needed, limit)
+      and limit == capacity
+      and is_first_too_big(needs, job, needed, capacity)
+  }
+
   for place in capacity..loaded.size {
     if loaded[place] is not none { fail Refusal.no_such_place(place, capacity) }
   }
 
   for job, things in needs {
+    proof counting.subset_is_no_larger(SpecSet.of(things).keys(), things)
     if things.size <= capacity { continue }
-    needed = Set.of(things).size
+    different = Set.of(things)
+    needed = different.size
+    proof counting.set_size(things, different)
     if needed > capacity { fail Refusal.too_big(job, needed, capacity) }
   }
 }

@@ -1,0 +1,17 @@
+// Facts about the sizes of sets.
+
+pub proof fn subset_is_no_larger<Thing: Key>(part: [Thing], whole: [Thing]) {
+  require part.all_distinct(x => x), every x in part { whole.has(x) }
+  claim part.size <= whole.size
+
+  pigeonhole(part, x => x, whole)
+}
+
+// The Set that code makes of a list is as large as the SpecSet that a claim makes of it.
+pub proof fn set_size<Thing: Key + Copy>(things: [Thing], set: Set<Thing>) {
+  require every x in things { set.has(x) }, every x in set { things.has(x) }
+  claim SpecSet.of(things).size() == set.size
+
+  subset_is_no_larger(SpecSet.of(things).keys(), set.keys())
+  subset_is_no_larger(set.keys(), SpecSet.of(things).keys())
+}
