@@ -10,7 +10,7 @@ pub module
 import ./core/machine
 import ./core/savings
 import ./lemmas/counting
-import ./rules { all_fits, is_first_too_big, is_within }
+import ./rules { all_fits, can_be_made, changes_in, is_first_too_big, is_within, serves_each_job }
 
 // Take `remove` out of the place, unless that's none, and then put `load` in.
 pub data Change<Thing> { place: Size, remove: Thing?, load: Thing }
@@ -57,6 +57,13 @@ pub fn plan<Job, Thing: Key + Copy + Owned>(
       and limit == capacity
       and is_first_too_big(wanted, job, needed, capacity)
   }
+
+  claim if succeeds { serves_each_job(result.start, result.steps, wanted) }
+  claim if succeeds {
+    can_be_made(result.start, changes_in(result.steps), capacity)
+  }
+
+  claim if succeeds { result.start == loaded[..min(loaded.size, capacity)] }
 
   lists = jobs.map(needs)
   check_fit(lists, capacity, loaded)

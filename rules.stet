@@ -1,6 +1,8 @@
 // The words that the package's claims use. They're written from the spec, are never compiled, and
 // call none of the planner's code.
 
+import ./athand { Change, Step }
+
 // Whether a job's needs fit, if a thing that it lists twice takes one place.
 pub spec fn fits<Thing: Key>(things: [Thing], capacity: Int) -> Bool {
   SpecSet.of(things).size() <= capacity
@@ -26,4 +28,71 @@ pub spec fn is_first_too_big<Thing: Key>(
     and needed == SpecSet.of(needs[job]).size()
     and needed > capacity
     and every earlier in 0..job { fits(needs[earlier], capacity) }
+}
+
+// The first job from `from` on that needs a thing, or the number of jobs if none does.
+pub spec fn next_need<Thing: Key>(needs: [List<Thing>], from: Int, thing: Thing) -> Int {
+  require from >= 0
+  decreases needs.size - from
+  claim min(from, needs.size) <= result <= needs.size
+
+  if from >= needs.size { return needs.size }
+  if needs[from].has(thing) { from } else { next_need(needs, from + 1, thing) }
+}
+
+pub spec fn held_in<Thing: Key>(layout: [Thing?], place: Int) -> Thing? {
+  if 0 <= place < layout.size { layout[place] } else { none }
+}
+
+// What's in a place once some changes have been made, in order.
+pub spec fn held_after<Thing: Key>(
+  start: [Thing?],
+  changes: [Change<Thing>],
+  place: Int,
+) -> Thing? {
+  last = changes.last() else return held_in(start, place)
+  if last.place == place {
+    last.load
+  } else {
+    held_after(start, changes[..changes.size - 1], place)
+  }
+}
+
+pub spec fn changes_in<Thing: Key>(steps: [Step<Thing>]) -> [Change<Thing>] {
+  steps.flat_map(step => step.changes)
+}
+
+// Whether each change is to a place that exists, and removes exactly what's there at the time.
+pub spec fn can_be_made<Thing: Key>(
+  start: [Thing?],
+  changes: [Change<Thing>],
+  capacity: Int,
+) -> Bool {
+  last = changes.last() else return true
+  earlier = changes[..changes.size - 1]
+  last.place < capacity
+    and last.remove == held_after(start, earlier, last.place)
+    and can_be_made(start, earlier, capacity)
+}
+
+// Whether each of a job's needs is in the place that's given for it, once the changes are made.
+pub spec fn is_ready<Thing: Key>(
+  start: [Thing?],
+  changes: [Change<Thing>],
+  things: [Thing],
+  places: [Size],
+) -> Bool {
+  places.size == things.size
+    and every i, thing in things { held_after(start, changes, places[i]) == thing }
+}
+
+// Whether there's a step for each job, after which that job is ready.
+pub spec fn serves_each_job<Thing: Key>(
+  start: [Thing?],
+  steps: [Step<Thing>],
+  needs: [List<Thing>],
+) -> Bool {
+  steps.size == needs.size and every job, step in steps {
+    is_ready(start, changes_in(steps[..job + 1]), needs[job], step.places)
+  }
 }
