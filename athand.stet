@@ -10,7 +10,10 @@ pub module
 import ./core/machine
 import ./core/savings
 import ./lemmas/counting
-import ./rules { all_fits, can_be_made, changes_in, is_first_too_big, is_within, serves_each_job }
+import ./rules {
+  all_fits, can_be_made, changes_in, is_fewest, is_first_too_big, is_within, loads_in,
+  serves_each_job,
+}
 
 // Take `remove` out of the place, unless that's none, and then put `load` in.
 pub data Change<Thing> { place: Size, remove: Thing?, load: Thing }
@@ -63,6 +66,10 @@ pub fn plan<Job, Thing: Key + Copy + Owned>(
     can_be_made(result.start, changes_in(result.steps), capacity)
   }
 
+  claim if succeeds {
+    is_fewest(loads_in(result.steps), wanted, capacity, result.start)
+  }
+
   claim if succeeds { result.start == loaded[..min(loaded.size, capacity)] }
 
   lists = jobs.map(needs)
@@ -85,7 +92,11 @@ pub fn loads_by_extra_places<Job, Thing: Key + Copy + Owned>(
   savings.loads_by_extra_places(lists, capacity, loaded)
 }
 
-pub fn Plan.load_count(self) -> Int { @steps.sum(step => step.changes.size) }
+pub fn Plan.load_count<Thing: Key>(self) -> Int {
+  claim result == loads_in(@steps)
+
+  @steps.sum(step => step.changes.size)
+}
 
 // Returns what's in each place while a job runs. This replays the plan up to that job, so to visit
 // every job of a long plan, keep one layout and call each step's `apply_to` on it.

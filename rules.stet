@@ -35,6 +35,7 @@ pub spec fn next_need<Thing: Key>(needs: [List<Thing>], from: Int, thing: Thing)
   require from >= 0
   decreases needs.size - from
   claim min(from, needs.size) <= result <= needs.size
+  claim result == needs.size or needs[result].has(thing)
 
   if from >= needs.size { return needs.size }
   if needs[from].has(thing) { from } else { next_need(needs, from + 1, thing) }
@@ -94,5 +95,41 @@ pub spec fn serves_each_job<Thing: Key>(
 ) -> Bool {
   steps.size == needs.size and every job, step in steps {
     is_ready(start, changes_in(steps[..job + 1]), needs[job], step.places)
+  }
+}
+
+pub spec fn loads_in<Thing: Key>(steps: [Step<Thing>]) -> Int { changes_in(steps).size }
+
+// A rival is any other way to run the jobs, given as the things that it holds during each one. It
+// may load early, remove what it likes, and move things between places for nothing.
+pub spec fn is_rival<Thing: Key>(
+  rival: [List<Thing>],
+  needs: [List<Thing>],
+  capacity: Int,
+) -> Bool {
+  rival.size == needs.size and every job, held in rival {
+    held.size <= capacity and every thing in needs[job] { held.has(thing) }
+  }
+}
+
+// A rival makes a load for each thing that it holds during a job and didn't hold just before.
+pub spec fn rival_loads<Thing: Key>(start: [Thing?], rival: [List<Thing>]) -> Int {
+  last = rival.last() else return 0
+  earlier = rival[..rival.size - 1]
+  match earlier.last() {
+    some(before) => rival_loads(start, earlier) + last.count(thing => not before.has(thing))
+    none => last.count(thing => not start.has(thing))
+  }
+}
+
+// Whether no way to run the jobs makes fewer loads than this.
+pub spec fn is_fewest<Thing: Key>(
+  loads: Int,
+  needs: [List<Thing>],
+  capacity: Int,
+  start: [Thing?],
+) -> Bool {
+  every rival: List<List<Thing>> {
+    if is_rival(rival, needs, capacity) { loads <= rival_loads(start, rival) }
   }
 }

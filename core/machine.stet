@@ -3,8 +3,12 @@
 
 import ../athand { Change, Step }
 import ../lemmas/counting
+import ../lemmas/fewest { is_unbeaten }
 import ../lemmas/swaps { can_go, is_best_swap }
-import ../rules { can_be_made, changes_in, fits, held_after, held_in, next_need, serves_each_job }
+import ../rules {
+  can_be_made, changes_in, fits, held_after, held_in, is_fewest, loads_in, next_need,
+  serves_each_job,
+}
 import ./lookahead { Lookahead, are_next_needs }
 import ./ranking { Ranking }
 
@@ -29,24 +33,57 @@ pub fn run<Thing: Key + Copy + Owned>(
   proved require start.size <= capacity and every things in needs { fits(things, capacity) }
   claim serves_each_job(start, result, needs)
   claim can_be_made(start, changes_in(result), capacity)
+  claim is_fewest(loads_in(result), needs, capacity, start)
 
   ahead = Lookahead.new(needs)
   var machine = Machine.new(capacity, start, needs, ahead.first)
   var steps = List<Step<Thing>>()
+  proof fewest.at_start(needs, capacity, start, machine.place_of)
   for job, things in needs {
     invariant machine.capacity == capacity and machine.is_ranked_for(needs, job)
     invariant machine.follows(start, changes_in(steps))
     invariant serves_each_job(start, steps, needs[..job])
+    invariant is_unbeaten(needs, capacity, start, job, machine.place_of, loads_in(steps))
 
     var changes = List<Change<Thing>>()
     for at, thing in things {
       invariant machine.capacity == capacity and machine.is_ranked_for(needs, job)
       invariant machine.follows(start, changes_in(steps) + changes)
       invariant every i in 0..at { machine.place_of.has(things[i]) }
+      invariant is_unbeaten(
+        needs,
+        capacity,
+        start,
+        job,
+        machine.place_of,
+        loads_in(steps) + changes.size,
+      )
 
-      if not machine.place_of.has(thing) { changes.push(machine.load(needs, job, thing)) }
+      if machine.place_of.has(thing) { continue }
+      spec before = machine.place_of
+      change = machine.load(needs, job, thing)
+      proof fewest.after_swap(
+        needs,
+        capacity,
+        start,
+        job,
+        before,
+        loads_in(steps) + changes.size,
+        machine.place_of,
+        thing,
+        change.remove,
+      )
+      changes.push(change)
     }
 
+    proof fewest.after_job(
+      needs,
+      capacity,
+      start,
+      job,
+      machine.place_of,
+      loads_in(steps) + changes.size,
+    )
     places = machine.finish(needs, job, ahead.next[job])
     steps.push(Step { changes, places })
   }

@@ -15,3 +15,21 @@ pub proof fn set_size<Thing: Key + Copy>(things: [Thing], set: Set<Thing>) {
   subset_is_no_larger(SpecSet.of(things).keys(), set.keys())
   subset_is_no_larger(set.keys(), SpecSet.of(things).keys())
 }
+
+// If each of some different things that passes `f` is in `whole` and passes `g`, `f` counts no
+// more.
+pub proof fn count_within<Thing: Key>(
+  things: [Thing],
+  f: fn(Thing) -> Bool,
+  whole: [Thing],
+  g: fn(Thing) -> Bool,
+) {
+  require things.all_distinct(x => x),
+    every x in things {
+      if f(x) { whole.has(x) and g(x) }
+    }
+
+  claim things.count(f) <= whole.count(g)
+
+  subset_is_no_larger(things.filter(f), whole.filter(g))
+}
