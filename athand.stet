@@ -9,7 +9,7 @@ pub module
 
 import ./core/machine
 import ./core/savings
-import ./lemmas/counting
+import ./core/work { Work }
 import ./rules {
   all_fits, can_be_made, changes_in, is_fewest, is_first_too_big, is_within, loads_in,
   serves_each_job,
@@ -72,10 +72,8 @@ pub fn plan<Job, Thing: Key + Copy + Owned>(
 
   claim if succeeds { result.start == loaded[..min(loaded.size, capacity)] }
 
-  lists = jobs.map(needs)
-  check_fit(lists, capacity, loaded)
-  start = loaded.first_items(capacity)
-  Plan { start, steps: machine.run(lists, capacity, start) }
+  checked = Work.new(jobs.map(needs), capacity, loaded)
+  Plan { start: checked.start, steps: machine.run(checked) }
 }
 
 // Shows how the loads would fall with more places, which would start empty. Item 0 is the number of
@@ -87,9 +85,7 @@ pub fn loads_by_extra_places<Job, Thing: Key + Copy + Owned>(
   capacity: Size,
   loaded: [Thing?] = [],
 ) -> List<Int> fails Refusal {
-  lists = jobs.map(needs)
-  check_fit(lists, capacity, loaded)
-  savings.loads_by_extra_places(lists, capacity, loaded)
+  savings.loads_by_extra_places(Work.new(jobs.map(needs), capacity, loaded))
 }
 
 pub fn Plan.load_count<Thing: Key>(self) -> Int {
@@ -121,26 +117,4 @@ fn replay<Thing: Copy + Owned>(start: [Thing?], steps: [Step<Thing>]) -> List<Th
   var layout = copy start
   for step in steps { step.apply_to(edit layout) }
   layout
-}
-
-fn check_fit<Thing: Key + Copy + Owned>(needs: [List<Thing>], capacity: Size, loaded: [Thing?]) {
-  claim succeeds == all_fits(needs, capacity, loaded)
-  claim if fails and is_within(loaded, capacity) {
-    fails Refusal.too_big(job, needed, limit)
-      and limit == capacity
-      and is_first_too_big(needs, job, needed, capacity)
-  }
-
-  for place in capacity..loaded.size {
-    if loaded[place] is not none { fail Refusal.no_such_place(place, capacity) }
-  }
-
-  for job, things in needs {
-    proof counting.subset_is_no_larger(SpecSet.of(things).keys(), things)
-    if things.size <= capacity { continue }
-    different = Set.of(things)
-    needed = different.size
-    proof counting.set_size(things, different)
-    if needed > capacity { fail Refusal.too_big(job, needed, capacity) }
-  }
 }

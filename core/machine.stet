@@ -6,11 +6,11 @@ import ../lemmas/counting
 import ../lemmas/fewest { is_unbeaten }
 import ../lemmas/swaps { can_go, is_best_swap }
 import ../rules {
-  can_be_made, changes_in, fits, held_after, held_in, is_fewest, loads_in, next_need,
-  serves_each_job,
+  can_be_made, changes_in, held_after, held_in, is_fewest, loads_in, next_need, serves_each_job,
 }
 import ./lookahead { Lookahead, are_next_needs }
 import ./ranking { Ranking }
+import ./work { Work }
 
 // The layout only grows as places are filled, so a huge capacity costs nothing.
 type Machine<Thing: Key> {
@@ -25,66 +25,37 @@ type Machine<Thing: Key> {
   claim every thing, place in @place_of { held_in(@layout, place) == thing }
 
 // Returns a step for each job.
-pub fn run<Thing: Key + Copy + Owned>(
-  needs: [List<Thing>],
-  capacity: Size,
-  start: [Thing?],
-) -> List<Step<Thing>> {
-  proved require start.size <= capacity and every things in needs { fits(things, capacity) }
-  claim serves_each_job(start, result, needs)
-  claim can_be_made(start, changes_in(result), capacity)
-  claim is_fewest(loads_in(result), needs, capacity, start)
+pub fn run<Thing: Key + Copy + Owned>(work: Work<Thing>) -> List<Step<Thing>> {
+  claim serves_each_job(work.start, result, work.needs)
+  claim can_be_made(work.start, changes_in(result), work.capacity)
+  claim is_fewest(loads_in(result), work.needs, work.capacity, work.start)
 
-  ahead = Lookahead.new(needs)
-  var machine = Machine.new(capacity, start, needs, ahead.first)
-  var steps = List<Step<Thing>>()
-  proof fewest.at_start(needs, capacity, start, machine.place_of)
-  for job, things in needs {
-    invariant machine.capacity == capacity and machine.is_ranked_for(needs, job)
-    invariant machine.follows(start, changes_in(steps))
-    invariant serves_each_job(start, steps, needs[..job])
-    invariant is_unbeaten(needs, capacity, start, job, machine.place_of, loads_in(steps))
+  ahead = Lookahead.new(work.needs)
+  var machine = Machine.new(work, ahead.first), steps = List<Step<Thing>>()
+  proof fewest.at_start(work, machine.place_of)
+  for job, things in work.needs {
+    invariant machine.is_at(work, job) and machine.follows(work.start, changes_in(steps))
+    invariant serves_each_job(work.start, steps, work.needs[..job])
+    invariant is_unbeaten(work, job, machine.place_of, loads_in(steps))
 
     var changes = List<Change<Thing>>()
     for at, thing in things {
-      invariant machine.capacity == capacity and machine.is_ranked_for(needs, job)
-      invariant machine.follows(start, changes_in(steps) + changes)
+      spec loads = loads_in(steps) + changes.size
+
+      invariant machine.is_at(work, job)
+      invariant machine.follows(work.start, changes_in(steps) + changes)
       invariant every i in 0..at { machine.place_of.has(things[i]) }
-      invariant is_unbeaten(
-        needs,
-        capacity,
-        start,
-        job,
-        machine.place_of,
-        loads_in(steps) + changes.size,
-      )
+      invariant is_unbeaten(work, job, machine.place_of, loads)
 
       if machine.place_of.has(thing) { continue }
       spec before = machine.place_of
-      change = machine.load(needs, job, thing)
-      proof fewest.after_swap(
-        needs,
-        capacity,
-        start,
-        job,
-        before,
-        loads_in(steps) + changes.size,
-        machine.place_of,
-        thing,
-        change.remove,
-      )
+      change = machine.load(work, job, thing)
+      proof fewest.after_swap(work, job, before, loads, machine.place_of, change)
       changes.push(change)
     }
 
-    proof fewest.after_job(
-      needs,
-      capacity,
-      start,
-      job,
-      machine.place_of,
-      loads_in(steps) + changes.size,
-    )
-    places = machine.finish(needs, job, ahead.next[job])
+    proof fewest.after_job(work, job, machine.place_of, loads_in(steps) + changes.size)
+    places = machine.finish(work, job, ahead.next[job])
     steps.push(Step { changes, places })
   }
 
@@ -93,61 +64,57 @@ pub fn run<Thing: Key + Copy + Owned>(
 
 // If several places start with the same thing, jobs use the first, and the rest are never needed.
 fn Machine.new<Thing: Key + Copy + Owned>(
-  capacity: Size,
-  start: [Thing?],
-  needs: [List<Thing>],
+  work: Work<Thing>,
   first_need: Map<Thing, Size>,
 ) -> Machine<Thing> {
-  proved require start.size <= capacity
   proved require every thing: Thing {
-    (first_need.get(thing) else needs.size) == next_need(needs, 0, thing)
+    (first_need.get(thing) else work.needs.size) == next_need(work.needs, 0, thing)
   }
 
-  claim result.capacity == capacity and result.layout == start and result.is_ranked_for(needs, 0)
-  claim every thing: Thing { result.place_of.has(thing) == start.has(thing) }
+  claim result.layout == work.start and result.is_at(work, 0)
+  claim every thing: Thing { result.place_of.has(thing) == work.start.has(thing) }
 
-  var place_of = Map<Thing, Size>(), due = List.filled(start.size, Size(needs.size))
-  for place, held in start {
-    invariant due.size == start.size
-    invariant every thing: Thing { place_of.has(thing) == start[..place].has(thing) }
-    invariant every thing, home in place_of { home < place and start[home] == thing }
-    invariant is_ranked(start, place_of, due, needs, 0)
+  never_again = Size(work.needs.size)
+  var place_of = Map<Thing, Size>(), due = List.filled(work.start.size, never_again)
+  for place, held in work.start {
+    invariant every thing: Thing { place_of.has(thing) == work.start[..place].has(thing) }
+    invariant every thing, home in place_of { home < place and work.start[home] == thing }
+    invariant is_ranked(work.start, place_of, due, work.needs, 0)
 
     if held is some(thing) and not place_of.has(thing) {
       place_of[thing] = place
-      due[place] = first_need.get(thing) else needs.size
+      due[place] = first_need.get(thing) else never_again
     }
   }
 
-  Machine { capacity, layout: copy start, place_of, ranking: Ranking.new(due) }
+  Machine { capacity: work.capacity, layout: work.start, place_of, ranking: Ranking.new(due) }
 }
 
 // Loads one of a job's needs that's missing.
 fn Machine.load<Thing: Key + Copy + Owned>(
   edit self,
-  needs: [List<Thing>],
+  work: Work<Thing>,
   job: Size,
   thing: Thing,
 ) -> Change<Thing> {
-  proved require job < needs.size and fits(needs[job], @capacity) and @is_ranked_for(needs, job)
-  proved require needs[job].has(thing) and not @place_of.has(thing)
-  claim @capacity == old @capacity and @is_ranked_for(needs, job)
+  proved require job < work.needs.size and @is_at(work, job)
+  proved require work.needs[job].has(thing) and not @place_of.has(thing)
+  claim @is_at(work, job) and is_best_swap(work, job, old @place_of, @place_of, result)
   claim result.place < @capacity and result.remove == held_in(old @layout, result.place)
-  claim every place: Size {
-    held_in(@layout, place)
-      == if place == result.place { some(result.load) } else { held_in(old @layout, place) }
+  claim result.load == thing and held_in(@layout, result.place) == thing
+  claim every other: Size {
+    other == result.place or held_in(@layout, other) == held_in(old @layout, other)
   }
 
-  claim is_best_swap(needs, job, @capacity, old @place_of, @place_of, thing, result.remove)
-  claim every other in needs[job] {
+  claim every other in work.needs[job] {
     if (old @place_of).has(other) { @place_of.has(other) }
   }
 
-  proof swaps.keeps_the_jobs_needs(needs, job, @capacity, @place_of, thing)
-  proof counting.subset_is_no_larger([thing], SpecSet.of(needs[job]).keys())
+  proof swaps.keeps_the_jobs_needs(work, job, @place_of, thing)
+  proof counting.subset_is_no_larger([thing], SpecSet.of(work.needs[job]).keys())
   place = @choose_place()
-  proof if @layout.size > place and @layout[place] is some(held) and @place_of.get(held) == place {
-    furthest_can_go(self, needs, job, held)
+  proof if held_in(@layout, place) is some(held) and @place_of.get(held) == place {
+    furthest_can_go(self, work, job, held)
   }
 
   if place == @layout.size {
@@ -180,15 +147,15 @@ fn Machine.choose_place(edit self) -> Size {
 }
 
 // Returns where each of a job's needs is, and ranks those places by when they're needed next.
-fn Machine.finish(edit self, needs: [List<Thing>], job: Size, next: [Size]) -> List<Size> {
-  proved require are_next_needs(needs, job, next) and @is_ranked_for(needs, job)
-  proved require every thing in needs[job] { @place_of.has(thing) }
-  claim @capacity == old @capacity and @is_ranked_for(needs, job + 1)
+fn Machine.finish(edit self, work: Work<Thing>, job: Size, next: [Size]) -> List<Size> {
+  proved require are_next_needs(work.needs, job, next) and @is_at(work, job)
+  proved require every thing in work.needs[job] { @place_of.has(thing) }
+  claim @is_at(work, job + 1)
   claim identical(@layout, old @layout) and identical(@place_of, old @place_of)
-  claim result.size == needs[job].size
-  claim every i, thing in needs[job] { held_in(@layout, result[i]) == thing }
+  claim result.size == work.needs[job].size
+  claim every i, thing in work.needs[job] { held_in(@layout, result[i]) == thing }
 
-  places = needs[job].map(thing => @place_of[thing])
+  places = work.needs[job].map(thing => @place_of[thing])
   for at, place in places {
     invariant @ranking.due.size == @layout.size
     invariant every i in 0..at { @ranking.due[places[i]] == next[i] }
@@ -210,8 +177,8 @@ spec fn Machine.follows(self, start: [Thing?], changes: [Change<Thing>]) -> Bool
     and every place: Size { held_in(@layout, place) == held_after(start, changes, place) }
 }
 
-spec fn Machine.is_ranked_for(self, needs: [List<Thing>], job: Size) -> Bool {
-  is_ranked(@layout, @place_of, @ranking.due, needs, job)
+spec fn Machine.is_at(self, work: Work<Thing>, job: Size) -> Bool {
+  @capacity == work.capacity and is_ranked(@layout, @place_of, @ranking.due, work.needs, job)
 }
 
 // Whether each filled place is due when its thing is next needed, or never if that's a spare.
@@ -240,15 +207,15 @@ spec fn Machine.is_full_and_furthest(self, place: Size) -> Bool {
 // one.
 proof fn furthest_can_go<Thing: Key + Copy>(
   machine: Machine<Thing>,
-  needs: [List<Thing>],
+  work: Work<Thing>,
   job: Size,
   thing: Thing,
 ) {
-  require machine.is_ranked_for(needs, job)
+  require machine.is_at(work, job)
   require machine.place_of.get(thing) is some(place) and machine.is_full_and_furthest(place)
-  claim can_go(needs, job, machine.capacity, machine.place_of, thing)
+  claim can_go(work, job, machine.place_of, thing)
 
-  if next_need(needs, job, thing) < needs.size {
+  if next_need(work.needs, job, thing) < work.needs.size {
     prove every place, held in machine.layout {
       held is some(x) and machine.place_of.get(x) == place
     }

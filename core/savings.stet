@@ -5,6 +5,8 @@
 // one too, so each gap has a least capacity that keeps it. A binary search finds those for all the
 // gaps together, in time proportional to gaps * log(gaps) * log(things).
 
+import ./work { Work }
+
 // The thing isn't needed at the times `from..to`, and is needed at `to`.
 type Gap { from: Size, to: Size } where from < to
 
@@ -13,19 +15,14 @@ type Gap { from: Size, to: Size } where from < to
 type Contest { gaps: List<Gap>, taken: List<Int> }
 
 // Returns the fewest loads with 0, 1, 2 and more extra places, up to the last that saves a load.
-// Every job has to fit, and so does `loaded`.
-pub fn loads_by_extra_places<Thing: Key + Copy + Owned>(
-  needs: [List<Thing>],
-  capacity: Size,
-  loaded: [Thing?],
-) -> List<Int> {
+pub fn loads_by_extra_places<Thing: Key + Copy + Owned>(work: Work<Thing>) -> List<Int> {
   var idle_from = Map<Thing, Size>()
-  for held in loaded {
+  for held in work.start {
     if held is some(thing) { idle_from[thing] = 0 }
   }
 
-  var gaps = List<Gap>(), taken = List.filled(needs.size, 0), first_loads = 0
-  for job, things in needs {
+  var gaps = List<Gap>(), taken = List.filled(work.needs.size, 0), first_loads = 0
+  for job, things in work.needs {
     for thing in things {
       match idle_from.get(thing) {
         none => first_loads += 1
@@ -39,11 +36,11 @@ pub fn loads_by_extra_places<Thing: Key + Copy + Owned>(
   }
 
   gaps.sort_by_int(gap => gap.from)
-  (_, dropped) = Contest { gaps, taken }.split(capacity)
+  (_, dropped) = Contest { gaps, taken }.split(work.capacity)
   var loads: List<Int> = [first_loads + dropped.gaps.size]
 
   // With a place for every thing, every gap is kept.
-  for saved in savings(dropped, capacity, idle_from.size) {
+  for saved in savings(dropped, work.capacity, idle_from.size) {
     so_far = loads[loads.size - 1]
     if so_far > first_loads { loads.push(so_far - saved) }
   }

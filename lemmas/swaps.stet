@@ -1,55 +1,52 @@
 // What it means to give up what's needed furthest ahead, and why that never harms the current job.
 
-import ../rules { fits, next_need }
+import ../athand { Change }
+import ../core/work { Work }
+import ../rules { next_need }
 import ./counting { subset_is_no_larger }
 
-// Whether going from holding `before` to holding `after` loads one of a job's missing needs, and
-// loses nothing but `removed`. If that's needed again, there was no room for it, and nothing else
-// was needed later.
+// Whether a change, from holding `before` to holding `after`, loads one of a job's missing needs,
+// and loses at most one thing, which can go.
 pub spec fn is_best_swap<Thing: Key>(
-  needs: [List<Thing>],
+  work: Work<Thing>,
   job: Size,
-  capacity: Int,
   before: Map<Thing, Size>,
   after: Map<Thing, Size>,
-  load: Thing,
-  removed: Thing?,
+  change: Change<Thing>,
 ) -> Bool {
-  job < needs.size
-    and needs[job].has(load)
-    and not before.has(load)
-    and after.has(load)
+  job < work.needs.size
+    and work.needs[job].has(change.load)
+    and not before.has(change.load)
+    and after.has(change.load)
     and every thing, _ in before {
-      after.has(thing) or (removed == thing and can_go(needs, job, capacity, before, thing))
+      after.has(thing) or (change.remove == thing and can_go(work, job, before, thing))
     }
 }
 
+// A thing can go if it's never needed again, or if there's no room and nothing is needed later.
 pub spec fn can_go<Thing: Key>(
-  needs: [List<Thing>],
+  work: Work<Thing>,
   job: Size,
-  capacity: Int,
   held: Map<Thing, Size>,
   thing: Thing,
 ) -> Bool {
-  due = next_need(needs, job, thing)
-  due == needs.size
-    or (held.size >= capacity and every other, _ in held { next_need(needs, job, other) <= due })
+  due = next_need(work.needs, job, thing)
+  if due == work.needs.size { return true }
+  held.size >= work.capacity and every other, _ in held { next_need(work.needs, job, other) <= due }
 }
 
 // If one of the job's own needs were the furthest ahead, they'd fill every place with one missing.
 pub proof fn keeps_the_jobs_needs<Thing: Key + Copy>(
-  needs: [List<Thing>],
+  work: Work<Thing>,
   job: Size,
-  capacity: Int,
   held: Map<Thing, Size>,
   missing: Thing,
 ) {
-  require job < needs.size, fits(needs[job], capacity)
-  require needs[job].has(missing), not held.has(missing)
-  claim every thing in needs[job] { not can_go(needs, job, capacity, held, thing) }
+  require job < work.needs.size, work.needs[job].has(missing), not held.has(missing)
+  claim every thing in work.needs[job] { not can_go(work, job, held, thing) }
 
-  if every other, _ in held { next_need(needs, job, other) <= job } {
+  if every other, _ in held { next_need(work.needs, job, other) <= job } {
     distinct_push(held.keys(), missing, x => x)
-    subset_is_no_larger(held.keys() + [missing], SpecSet.of(needs[job]).keys())
+    subset_is_no_larger(held.keys() + [missing], SpecSet.of(work.needs[job]).keys())
   }
 }

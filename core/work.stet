@@ -1,0 +1,46 @@
+// The input, once it's known to fit.
+
+import ../athand { Refusal }
+import ../lemmas/counting
+import ../rules { all_fits, fits, is_first_too_big, is_within }
+
+// `needs` has a list for each job, and `start` is the layout before the first.
+pub type Work<Thing: Key> {
+  pub readonly needs: List<List<Thing>>,
+  pub readonly capacity: Size,
+  pub readonly start: List<Thing?>,
+}
+  claim @start.size <= @capacity and every things in @needs { fits(things, @capacity) }
+
+pub fn Work.new<Thing: Key + Copy + Owned>(
+  take needs: List<List<Thing>>,
+  capacity: Size,
+  loaded: [Thing?],
+) -> Work<Thing> fails Refusal {
+  claim succeeds == all_fits(old needs, capacity, loaded)
+  claim if succeeds {
+    result.needs == old needs
+      and result.capacity == capacity
+      and result.start == loaded[..min(loaded.size, capacity)]
+  }
+
+  claim if fails and is_within(loaded, capacity) {
+    fails Refusal.too_big(job, needed, limit)
+      and limit == capacity
+      and is_first_too_big(old needs, job, needed, capacity)
+  }
+
+  for place in capacity..loaded.size {
+    if loaded[place] is not none { fail Refusal.no_such_place(place, capacity) }
+  }
+
+  for job, things in needs {
+    proof counting.subset_is_no_larger(SpecSet.of(things).keys(), things)
+    if things.size <= capacity { continue }
+    different = Set.of(things)
+    proof counting.set_size(things, different)
+    if different.size > capacity { fail Refusal.too_big(job, different.size, capacity) }
+  }
+
+  Work { needs, capacity, start: loaded.first_items(capacity) }
+}
