@@ -10,9 +10,10 @@ pub module
 import ./core/machine
 import ./core/savings
 import ./core/work { Work }
+import ./lemmas/replaying
 import ./rules {
-  all_fits, can_be_made, changes_in, is_fewest, is_first_too_big, is_within, loads_in,
-  serves_each_job,
+  all_fits, can_be_made, changes_in, is_fewest, is_first_too_big, is_layout_after, is_within,
+  loads_in, serves_each_job,
 }
 
 // Take `remove` out of the place, unless that's none, and then put `load` in.
@@ -85,6 +86,8 @@ pub fn loads_by_extra_places<Job, Thing: Key + Copy + Owned>(
   capacity: Size,
   loaded: [Thing?] = [],
 ) -> List<Int> fails Refusal {
+  claim succeeds == all_fits(jobs.map(needs), capacity, loaded)
+
   savings.loads_by_extra_places(Work.new(jobs.map(needs), capacity, loaded))
 }
 
@@ -96,25 +99,42 @@ pub fn Plan.load_count<Thing: Key>(self) -> Int {
 
 // Returns what's in each place while a job runs. This replays the plan up to that job, so to visit
 // every job of a long plan, keep one layout and call each step's `apply_to` on it.
-pub fn Plan.layout_during<Thing: Copy + Owned>(self, job: Size) -> List<Thing?> {
+pub fn Plan.layout_during<Thing: Key + Copy + Owned>(self, job: Size) -> List<Thing?> {
   require job < @steps.size
+  claim is_layout_after(result, @start, changes_in(@steps[..job + 1]))
 
   replay(@start, @steps[..job + 1])
 }
 
 // Returns what's left in each place after the last job, which can be the next plan's `loaded`.
-pub fn Plan.final_layout<Thing: Copy + Owned>(self) -> List<Thing?> { replay(@start, @steps) }
+pub fn Plan.final_layout<Thing: Key + Copy + Owned>(self) -> List<Thing?> {
+  claim is_layout_after(result, @start, changes_in(@steps))
+
+  replay(@start, @steps)
+}
 
 // Makes this step's changes to a layout, and lengthens it if they use a place past its end.
-pub fn Step.apply_to<Thing: Copy + Owned>(self, edit layout: List<Thing?>) {
-  for change in @changes {
+pub fn Step.apply_to<Thing: Key + Copy + Owned>(self, edit layout: List<Thing?>) {
+  claim is_layout_after(layout, old layout, @changes)
+
+  for at, change in @changes {
+    invariant is_layout_after(layout, old layout, @changes[..at])
+
     layout.grow_to(change.place + 1, none)
     layout[change.place] = change.load
   }
 }
 
-fn replay<Thing: Copy + Owned>(start: [Thing?], steps: [Step<Thing>]) -> List<Thing?> {
+fn replay<Thing: Key + Copy + Owned>(start: [Thing?], steps: [Step<Thing>]) -> List<Thing?> {
+  claim is_layout_after(result, start, changes_in(steps))
+
   var layout = copy start
-  for step in steps { step.apply_to(edit layout) }
+  for at, step in steps {
+    invariant is_layout_after(layout, start, changes_in(steps[..at]))
+
+    proof replaying.carries_on(layout, start, changes_in(steps[..at]), step.changes)
+    step.apply_to(edit layout)
+  }
+
   layout
 }

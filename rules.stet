@@ -59,6 +59,14 @@ pub spec fn held_after<Thing: Key>(
   }
 }
 
+pub spec fn is_layout_after<Thing: Key>(
+  layout: [Thing?],
+  start: [Thing?],
+  changes: [Change<Thing>],
+) -> Bool {
+  every place: Size { held_in(layout, place) == held_after(start, changes, place) }
+}
+
 pub spec fn changes_in<Thing: Key>(steps: [Step<Thing>]) -> [Change<Thing>] {
   steps.flat_map(step => step.changes)
 }

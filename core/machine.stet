@@ -6,7 +6,8 @@ import ../lemmas/counting
 import ../lemmas/fewest { is_unbeaten }
 import ../lemmas/swaps { can_go, is_best_swap }
 import ../rules {
-  can_be_made, changes_in, held_after, held_in, is_fewest, loads_in, next_need, serves_each_job,
+  can_be_made, changes_in, held_in, is_fewest, is_layout_after, loads_in, next_need,
+  serves_each_job,
 }
 import ./lookahead { Lookahead, are_next_needs }
 import ./ranking { Ranking }
@@ -173,8 +174,7 @@ fn Machine.finish(edit self, work: Work<Thing>, job: Size, next: [Size]) -> List
 
 // Whether the layout is what these changes lead to, and they can all be made.
 spec fn Machine.follows(self, start: [Thing?], changes: [Change<Thing>]) -> Bool {
-  can_be_made(start, changes, @capacity)
-    and every place: Size { held_in(@layout, place) == held_after(start, changes, place) }
+  can_be_made(start, changes, @capacity) and is_layout_after(@layout, start, changes)
 }
 
 spec fn Machine.is_at(self, work: Work<Thing>, job: Size) -> Bool {
