@@ -117,9 +117,7 @@ pub fn Plan.final_layout<Thing: Key + Copy + Owned>(self) -> List<Thing?> {
 pub fn Step.apply_to<Thing: Key + Copy + Owned>(self, edit layout: List<Thing?>) {
   claim is_layout_after(layout, old layout, @changes)
 
-  for at, change in @changes {
-    invariant is_layout_after(layout, old layout, @changes[..at])
-
+  for change in @changes {
     layout.grow_to(change.place + 1, none)
     layout[change.place] = change.load
   }

@@ -17,10 +17,7 @@ pub fn seen_during(jobs: [List<Text>], capacity: Size, loaded: [Text?], job: Siz
   spec more = changes_in(plan.steps[job + 1..])
   prove plan.steps == plan.steps[..job + 1] + plan.steps[job + 1..]
   proof replaying.stays_within(plan.start, done, more, capacity)
-  layout = plan.layout_during(job)
-  prove every i, thing in jobs[job] { held_in(layout, plan.steps[job].places[i]) == thing }
-  prove every place, held in layout { held == held_in(layout, place) }
-  layout
+  plan.layout_during(job)
 }
 
 pub fn with_texts(jobs: [List<Text>], capacity: Size, loaded: [Text?]) fails Refusal {

@@ -17,7 +17,6 @@ pub fn Lookahead.new<Thing: Key + Copy + Owned>(needs: [List<Thing>]) -> Lookahe
 
   var first = Map<Thing, Size>(), next = List.filled(needs.size, List<Size>())
   for job, things in reverse needs {
-    invariant next.size == needs.size
     invariant every thing: Thing {
       (first.get(thing) else needs.size) == next_need(needs, job, thing)
     }

@@ -78,8 +78,6 @@ fn Machine.new<Thing: Key + Copy + Owned>(
   never_again = Size(work.needs.size)
   var place_of = Map<Thing, Size>(), due = List.filled(work.start.size, never_again)
   for place, held in work.start {
-    invariant every thing: Thing { place_of.has(thing) == work.start[..place].has(thing) }
-    invariant every thing, home in place_of { home < place and work.start[home] == thing }
     invariant is_ranked(work.start, place_of, due, work.needs, 0)
 
     if held is some(thing) and not place_of.has(thing) {
@@ -112,6 +110,8 @@ fn Machine.load<Thing: Key + Copy + Owned>(
   }
 
   proof swaps.keeps_the_jobs_needs(work, job, @place_of, thing)
+
+  // The job fits and needs something, so there's at least one place.
   proof counting.subset_is_no_larger([thing], SpecSet.of(work.needs[job]).keys())
   place = @choose_place()
   proof if held_in(@layout, place) is some(held) and @place_of.get(held) == place {
@@ -216,10 +216,6 @@ proof fn furthest_can_go<Thing: Key + Copy>(
   claim can_go(work, job, machine.place_of, thing)
 
   if next_need(work.needs, job, thing) < work.needs.size {
-    prove every place, held in machine.layout {
-      held is some(x) and machine.place_of.get(x) == place
-    }
-
     pigeonhole(machine.layout, held => held else thing, machine.place_of.keys())
   }
 }

@@ -35,7 +35,6 @@ pub fn Work.new<Thing: Key + Copy + Owned>(
   }
 
   for job, things in needs {
-    proof counting.subset_is_no_larger(SpecSet.of(things).keys(), things)
     if things.size <= capacity { continue }
     different = Set.of(things)
     proof counting.set_size(things, different)

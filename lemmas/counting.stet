@@ -13,7 +13,6 @@ pub proof fn set_size<Thing: Key + Copy>(things: [Thing], set: Set<Thing>) {
   claim SpecSet.of(things).size() == set.size
 
   subset_is_no_larger(SpecSet.of(things).keys(), set.keys())
-  subset_is_no_larger(set.keys(), SpecSet.of(things).keys())
 }
 
 // If each of some different things that passes `f` is in `whole` and passes `g`, `f` counts no

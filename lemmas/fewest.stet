@@ -119,11 +119,9 @@ pub proof fn after_job<Thing: Key + Copy>(
       rival_moves(work, job + 1, held.keys(), rival[job], rival[job + 1], lead)
     }
   } else {
+    // After the last job, a horizon of 0 compares the loads alone.
     prove every rival: List<List<Thing>> {
       if is_rival(rival, work.needs, work.capacity) { loads <= rival_loads(work.start, rival) }
-    } by {
-      prove useful(work, job, 0, held.keys()) == 0 and useful(work, job, 0, rival[job]) == 0
-      prove rival[..job + 1] == rival
     }
   }
 }
@@ -141,11 +139,7 @@ proof fn rival_moves<Thing: Key>(
   claim keeps_up(work, job, ours, after, lead + after.count(x => not before.has(x)))
 
   things = all_things(work.needs).keys()
-  gained = things.count(x => after.has(x) and not before.has(x))
   count_within(things, x => after.has(x) and not before.has(x), after, x => not before.has(x))
-  prove every horizon in 0..=work.needs.size {
-    useful(work, job, horizon, after) <= useful(work, job, horizon, before) + gained
-  }
 }
 
 // Both sides hold all of the job's needs, so the same things stop being useful to both.
@@ -188,6 +182,7 @@ proof fn we_swap<Thing: Key + Copy>(
     useful(work, job, horizon, theirs) <= useful(work, job, horizon, after.keys()) + lead - 1
   } by {
     if horizon <= job {
+      // Nothing is useful, so the rival's lead is all that counts.
       prove useful(work, job, horizon, theirs) == 0
     } else if change.remove is some(lost)
         and before.has(lost)
@@ -226,10 +221,8 @@ proof fn one_more_is_useful<Thing: Key>(
   claim useful(work, job, horizon, more) >= useful(work, job, horizon, held) + Int(lost is none)
 
   things = all_things(work.needs).keys()
-  count_range(things, x => x == gained)
   prove things.count(x => x == gained) >= 1
   count_within(things, x => lost == x, [lost else gained], x => lost == x)
-  prove things.count(x => lost == x) <= Int(lost is not none)
   prove useful(work, job, horizon, held) + things.count(x => x == gained)
     <= useful(work, job, horizon, more) + things.count(x => lost == x)
 }
@@ -241,10 +234,6 @@ proof fn all_are_useful<Thing: Key>(work: Work<Thing>, job: Size, horizon: Int, 
 
   needs = work.needs
   things = all_things(needs).keys()
-  prove every x in held {
-    needs[next_need(needs, job, x)].has(x) and all_things(needs).has(x)
-  }
-
   count_within(held, _ => true, things, x => held.has(x) and next_need(needs, job, x) < horizon)
 }
 

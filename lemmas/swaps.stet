@@ -46,7 +46,6 @@ pub proof fn keeps_the_jobs_needs<Thing: Key + Copy>(
   claim every thing in work.needs[job] { not can_go(work, job, held, thing) }
 
   if every other, _ in held { next_need(work.needs, job, other) <= job } {
-    distinct_push(held.keys(), missing, x => x)
     subset_is_no_larger(held.keys() + [missing], SpecSet.of(work.needs[job]).keys())
   }
 }
