@@ -72,6 +72,8 @@ pub fn plan<Job, Thing: Key + Copy + Owned>(
   }
 
   claim if succeeds { result.start == loaded[..min(loaded.size, capacity)] }
+  claim never panics
+  claim terminates
 
   checked = Work.new(jobs.map(needs), capacity, loaded)
   Plan { start: checked.start, steps: machine.run(checked) }

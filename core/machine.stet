@@ -30,6 +30,8 @@ pub fn run<Thing: Key + Copy + Owned>(work: Work<Thing>) -> List<Step<Thing>> {
   claim serves_each_job(work.start, result, work.needs)
   claim can_be_made(work.start, changes_in(result), work.capacity)
   claim is_fewest(loads_in(result), work.needs, work.capacity, work.start)
+  claim never panics
+  claim terminates
 
   ahead = Lookahead.new(work.needs)
   var machine = Machine.new(work, ahead.first), steps = List<Step<Thing>>()
