@@ -87,3 +87,13 @@ test "loads fall with each extra place, until each thing is loaded at most once"
   expect loads_by_extra_places(jobs, letters, 1 << 56) == [5]
   expect loads_by_extra_places(List<Str>(), letters, 0) == [0]
 }
+
+test "each job is asked for its needs once, in order" {
+  var asked = List<Int>()
+  _ = plan([3, 1, 2], job => {
+    asked.push(job)
+    [job]
+  }, 1)
+
+  expect asked == [3, 1, 2]
+}
