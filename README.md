@@ -38,7 +38,7 @@ before daisy: place 0, red -> white
 The last line says that this takes three loads, that one more place would make it two, and that no more would help. demo/main.stet is a longer example.
 
 ## The calls
-Jobs can be of any type, and things of any type that can be a Map's key and owns its data (Text, and not Str). Jobs and places are numbered from 0. A *layout* is a list of what's in each place, with `none` for an empty one. Places past the end of the list are empty too.
+Jobs can be of any type, and things of any type that can be a Map's key and owns its data (Text, and not Str). Jobs and places are numbered from 0. A *layout* is a list of what's in each place, with `none` for an empty one. Places past the end of the list are empty too. Declare one with its type, as the example does, or make one from a plain list with `things.map(thing => some(thing))`.
 
 | Call | What it gives |
 |-|-|
@@ -56,5 +56,16 @@ Jobs can be of any type, and things of any type that can be a Map's key and owns
 
 Each thing takes one place and fits any place, and every load costs the same. The jobs are never reordered. A million needs take about half a second to plan, and up to a second and a half for the extra places.
 
-## What's tested
-Plans and the loads for extra places are compared with a search of every possible plan on small inputs, and with each other on inputs of up to a million needs.
+## What's proved
+- Everything that a job needs is there when it runs, in the place that its step gives.
+- A plan uses no place beyond the capacity, and each change removes exactly what's in its place.
+- No other way to run the jobs in that order makes fewer loads, even one that loads early or moves things between places for nothing.
+- Both calls refuse exactly when a job doesn't fit or something is loaded beyond the capacity. If only jobs are at fault, `plan` names the first of them.
+- Work that fits always gets a plan: `plan` ends and doesn't panic, given enough memory and a `needs` that returns.
+- `load_count` and the layouts agree with the plan's changes.
+
+The proofs are checked for things that are Text or Int, with any needs. rules.stet defines the words that the claims use, and lemmas/fewest.stet says why the plan is the best.
+
+## What's only tested
+- The numbers from `loads_by_extra_places`, which uses a quicker method of its own. They're compared with a search of every possible plan on small inputs, with a plan for each capacity on larger ones, and with plans for three capacities on a million needs.
+- Which of several equally good plans you get, and the details of the other refusals.
