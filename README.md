@@ -64,7 +64,7 @@ Each thing takes one place and fits any place, and every load costs the same. Th
 - Work that fits always gets a plan: `plan` ends and doesn't panic, given enough memory and a `needs` that returns.
 - `load_count` and the layouts agree with the plan's changes.
 
-The proofs are checked for things that are Text or Int, with any needs. rules.stet defines the words that the claims use, and lemmas/fewest.stet says why the plan is the best.
+The proofs are checked for things that are Text, Int or a record of both, with any needs. rules.stet defines the words that the claims use, and lemmas/fewest.stet says why the plan is the best.
 
 ## What's only tested
 - The numbers from `loads_by_extra_places`, which uses a quicker method of its own. They're compared with a search of every possible plan on small inputs, with a plan for each capacity on larger ones, and with plans for three capacities on a million needs.

@@ -1,8 +1,10 @@
 // This file is only here for its proofs. A generic function is proved for the types that it's
-// given, so this gives it Text and Int, with any needs at all.
+// given, so this gives it Text, Int and a record, with any needs at all.
 import ./athand { Plan, Refusal }
 import ./lemmas/replaying
 import ./rules { changes_in, held_in, is_within }
+
+pub data Thread { maker: Text, shade: Int }
 
 // What an operator sees during any job has all that the job needs, and no place that isn't there.
 pub fn seen_during(jobs: [List<Text>], capacity: Size, loaded: [Text?], job: Size) -> List<Text?>
@@ -25,6 +27,10 @@ pub fn with_texts(jobs: [List<Text>], capacity: Size, loaded: [Text?]) fails Ref
 }
 
 pub fn with_ints(jobs: [List<Int>], capacity: Size, loaded: [Int?]) fails Refusal {
+  use_every_call(jobs, capacity, loaded)
+}
+
+pub fn with_records(jobs: [List<Thread>], capacity: Size, loaded: [Thread?]) fails Refusal {
   use_every_call(jobs, capacity, loaded)
 }
 
