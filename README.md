@@ -60,7 +60,7 @@ Each thing takes one place and fits any place, and every load costs the same. Th
 - Everything that a job needs is there when it runs, in the place that its step gives.
 - A plan uses no place beyond the capacity, and each change removes exactly what's in its place.
 - No other way to run the jobs in that order makes fewer loads, even one that loads early or moves things between places for nothing.
-- Both calls refuse exactly when a job doesn't fit or something is loaded beyond the capacity. If only jobs are at fault, `plan` names the first of them.
+- Both calls refuse exactly when a job doesn't fit or something is loaded beyond the capacity. They name the first such place, or if there's none, the first such job and how many things it needs.
 - Work that fits always gets a plan: `plan` ends and doesn't panic, given enough memory and a `needs` that returns.
 - `load_count` and the layouts agree with the plan's changes.
 
@@ -68,4 +68,4 @@ The proofs are checked for things that are Text, Int or a record of both, with a
 
 ## What's only tested
 - The numbers from `loads_by_extra_places`, which uses a quicker method of its own. They're compared with a search of every possible plan on small inputs, with a plan for each capacity on larger ones, and with plans for three capacities on a million needs.
-- Which of several equally good plans you get, and the details of the other refusals.
+- Which of several equally good plans you get, that `needs` is called once for each job and in order, and the wording of the refusals.

@@ -12,8 +12,8 @@ import ./core/savings
 import ./core/work { Work }
 import ./lemmas/replaying
 import ./rules {
-  all_fits, can_be_made, changes_in, is_fewest, is_first_too_big, is_layout_after, is_within,
-  loads_in, serves_each_job,
+  all_fits, can_be_made, changes_in, is_fewest, is_layout_after, is_the_reason, loads_in,
+  serves_each_job,
 }
 
 // Take `remove` out of the place, unless that's none, and then put `load` in.
@@ -56,12 +56,7 @@ pub fn plan<Job, Thing: Key + Copy + Owned>(
   spec wanted = jobs.map(needs)
 
   claim succeeds == all_fits(wanted, capacity, loaded)
-  claim if fails and is_within(loaded, capacity) {
-    fails Refusal.too_big(job, needed, limit)
-      and limit == capacity
-      and is_first_too_big(wanted, job, needed, capacity)
-  }
-
+  claim if fails refusal { is_the_reason(refusal, wanted, capacity, loaded) }
   claim if succeeds { serves_each_job(result.start, result.steps, wanted) }
   claim if succeeds {
     can_be_made(result.start, changes_in(result.steps), capacity)
@@ -88,7 +83,10 @@ pub fn loads_by_extra_places<Job, Thing: Key + Copy + Owned>(
   capacity: Size,
   loaded: [Thing?] = [],
 ) -> List<Int> fails Refusal {
-  claim succeeds == all_fits(jobs.map(needs), capacity, loaded)
+  spec wanted = jobs.map(needs)
+
+  claim succeeds == all_fits(wanted, capacity, loaded)
+  claim if fails refusal { is_the_reason(refusal, wanted, capacity, loaded) }
 
   savings.loads_by_extra_places(Work.new(jobs.map(needs), capacity, loaded))
 }

@@ -1,7 +1,7 @@
 // The words that the package's claims use. They're written from the spec, are never compiled, and
 // call none of the planner's code.
 
-import ./athand { Change, Step }
+import ./athand { Change, Refusal, Step }
 
 // Whether a job's needs fit, if a thing that it lists twice takes one place.
 pub spec fn fits<Thing: Key>(things: [Thing], capacity: Int) -> Bool {
@@ -28,6 +28,29 @@ pub spec fn is_first_too_big<Thing: Key>(
     and needed == SpecSet.of(needs[job]).size()
     and needed > capacity
     and every earlier in 0..job { fits(needs[earlier], capacity) }
+}
+
+// Whether a refusal gives the first thing that's loaded beyond the capacity, or if there's none,
+// the first job that doesn't fit.
+pub spec fn is_the_reason<Thing: Key>(
+  refusal: Refusal,
+  needs: [List<Thing>],
+  capacity: Int,
+  loaded: [Thing?],
+) -> Bool {
+  match refusal {
+    :no_such_place(place, limit) => {
+      limit == capacity
+        and capacity <= place < loaded.size
+        and loaded[place] is not none
+        and is_within(loaded[..place], capacity)
+    }
+    :too_big(job, needed, limit) => {
+      limit == capacity
+        and is_within(loaded, capacity)
+        and is_first_too_big(needs, job, needed, capacity)
+    }
+  }
 }
 
 // The first job from `from` on that needs a thing, or the number of jobs if none does.

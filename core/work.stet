@@ -2,7 +2,7 @@
 
 import ../athand { Refusal }
 import ../lemmas/counting
-import ../rules { all_fits, fits, is_first_too_big, is_within }
+import ../rules { all_fits, fits, is_the_reason }
 
 // `needs` has a list for each job, and `start` is the layout before the first.
 pub type Work<Thing: Key> {
@@ -24,11 +24,7 @@ pub fn Work.new<Thing: Key + Copy + Owned>(
       and result.start == loaded[..min(loaded.size, capacity)]
   }
 
-  claim if fails and is_within(loaded, capacity) {
-    fails Refusal.too_big(job, needed, limit)
-      and limit == capacity
-      and is_first_too_big(old needs, job, needed, capacity)
-  }
+  claim if fails refusal { is_the_reason(refusal, old needs, capacity, loaded) }
 
   for place in capacity..loaded.size {
     if loaded[place] is not none { fail Refusal.no_such_place(place, capacity) }
