@@ -59,7 +59,7 @@ Each thing takes one place and fits any place, and every load costs the same. Th
 ## What's proved
 - Everything that a job needs is there when it runs, in the place that its step gives.
 - A plan uses no place beyond the capacity, and each change removes exactly what's in its place.
-- No other way to run the jobs in that order makes fewer loads, even one that loads early or moves things between places for nothing.
+- No other way to run the jobs in that order makes fewer loads, even one that loads early or moves things between places for nothing. In particular, no other list of steps that an operator could follow has fewer changes.
 - Both calls refuse exactly when a job doesn't fit or something is loaded beyond the capacity. They name the first such place, or if there's none, the first such job and how many things it needs.
 - Work that fits always gets a plan: `plan` ends and doesn't panic, given enough memory and a `needs` that returns.
 - `load_count` and the layouts agree with the plan's changes.

@@ -11,9 +11,10 @@ import ./core/machine
 import ./core/savings
 import ./core/work { Work }
 import ./lemmas/replaying
+import ./lemmas/rivals
 import ./rules {
-  all_fits, can_be_made, changes_in, is_fewest, is_layout_after, is_the_reason, loads_in,
-  serves_each_job,
+  all_fits, can_be_made, changes_in, is_fewest, is_layout_after, is_the_reason, is_workable,
+  loads_in, serves_each_job,
 }
 
 // Take `remove` out of the place, unless that's none, and then put `load` in.
@@ -66,11 +67,21 @@ pub fn plan<Job, Thing: Key + Copy + Owned>(
     is_fewest(loads_in(result.steps), wanted, capacity, result.start)
   }
 
+  // The same, without the word "rival": no steps that an operator could follow have fewer changes.
+  claim if succeeds {
+    every other: List<Step<Thing>> {
+      if is_workable(result.start, other, wanted, capacity) {
+        loads_in(result.steps) <= loads_in(other)
+      }
+    }
+  }
+
   claim if succeeds { result.start == loaded[..min(loaded.size, capacity)] }
   claim never panics
   claim terminates
 
   checked = Work.new(jobs.map(needs), capacity, loaded)
+  proof rivals.include_every_plan(checked.start, checked.needs, capacity)
   Plan { start: checked.start, steps: machine.run(checked) }
 }
 

@@ -132,7 +132,10 @@ pub spec fn serves_each_job<Thing: Key>(
 pub spec fn loads_in<Thing: Key>(steps: [Step<Thing>]) -> Int { changes_in(steps).size }
 
 // A rival is any other way to run the jobs, given as the things that it holds during each one. It
-// may load early, remove what it likes, and move things between places for nothing.
+// may load early, remove what it likes, and move things between places for nothing. Unlike a list
+// that code could hold, it can be of any size.
+pub spec data Rival<Thing: Key> { held: List<List<Thing>> }
+
 pub spec fn is_rival<Thing: Key>(
   rival: [List<Thing>],
   needs: [List<Thing>],
@@ -160,7 +163,31 @@ pub spec fn is_fewest<Thing: Key>(
   capacity: Int,
   start: [Thing?],
 ) -> Bool {
-  every rival: List<List<Thing>> {
-    if is_rival(rival, needs, capacity) { loads <= rival_loads(start, rival) }
+  every rival: Rival<Thing> {
+    if is_rival(rival.held, needs, capacity) { loads <= rival_loads(start, rival.held) }
   }
+}
+
+// Whether some way to run the jobs makes no more loads than this.
+pub spec fn is_enough<Thing: Key>(
+  loads: Int,
+  needs: [List<Thing>],
+  capacity: Int,
+  start: [Thing?],
+) -> Bool {
+  any rival: Rival<Thing> {
+    is_rival(rival.held, needs, capacity) and rival_loads(start, rival.held) <= loads
+  }
+}
+
+// Whether an operator could follow these steps, and have every job's needs in place.
+pub spec fn is_workable<Thing: Key>(
+  start: [Thing?],
+  steps: [Step<Thing>],
+  needs: [List<Thing>],
+  capacity: Int,
+) -> Bool {
+  is_within(start, capacity)
+    and can_be_made(start, changes_in(steps), capacity)
+    and serves_each_job(start, steps, needs)
 }

@@ -7,7 +7,7 @@
 
 import ../athand { Change }
 import ../core/work { Work }
-import ../rules { is_fewest, is_rival, next_need, rival_loads }
+import ../rules { Rival, is_fewest, is_rival, next_need, rival_loads }
 import ./counting { count_within }
 import ./swaps { can_go, is_best_swap }
 
@@ -22,9 +22,9 @@ pub spec fn is_unbeaten<Thing: Key + Copy>(
     return is_fewest(loads, work.needs, work.capacity, work.start)
   }
 
-  every rival: List<List<Thing>> {
-    if is_rival(rival, work.needs, work.capacity) {
-      keeps_up(work, job, held.keys(), rival[job], spent(work, rival, job) - loads)
+  every rival: Rival<Thing> {
+    if is_rival(rival.held, work.needs, work.capacity) {
+      keeps_up(work, job, held.keys(), rival.held[job], spent(work, rival.held, job) - loads)
     }
   }
 }
@@ -67,13 +67,13 @@ pub proof fn at_start<Thing: Key + Copy>(work: Work<Thing>, held: Map<Thing, Siz
   claim is_unbeaten(work, 0, held, 0)
 
   if work.needs.size > 0 {
-    prove every rival: List<List<Thing>> {
-      if is_rival(rival, work.needs, work.capacity) {
-        keeps_up(work, 0, held.keys(), rival[0], spent(work, rival, 0))
+    prove every rival: Rival<Thing> {
+      if is_rival(rival.held, work.needs, work.capacity) {
+        keeps_up(work, 0, held.keys(), rival.held[0], spent(work, rival.held, 0))
       }
     } by {
-      count_same(rival[0], x => not held.keys().has(x), x => not work.start.has(x))
-      rival_moves(work, 0, held.keys(), held.keys(), rival[0], 0)
+      count_same(rival.held[0], x => not held.keys().has(x), x => not work.start.has(x))
+      rival_moves(work, 0, held.keys(), held.keys(), rival.held[0], 0)
     }
   }
 }
@@ -89,12 +89,12 @@ pub proof fn after_swap<Thing: Key + Copy>(
   require is_unbeaten(work, job, before, loads), is_best_swap(work, job, before, after, change)
   claim is_unbeaten(work, job, after, loads + 1)
 
-  prove every rival: List<List<Thing>> {
-    if is_rival(rival, work.needs, work.capacity) {
-      keeps_up(work, job, after.keys(), rival[job], spent(work, rival, job) - loads - 1)
+  prove every rival: Rival<Thing> {
+    if is_rival(rival.held, work.needs, work.capacity) {
+      keeps_up(work, job, after.keys(), rival.held[job], spent(work, rival.held, job) - loads - 1)
     }
   } by {
-    we_swap(work, job, before, after, change, rival[job], spent(work, rival, job) - loads)
+    we_swap(work, job, before, after, change, rival.held[job], spent(work, rival.held, job) - loads)
   }
 }
 
@@ -109,19 +109,27 @@ pub proof fn after_job<Thing: Key + Copy>(
   claim is_unbeaten(work, job + 1, held, loads)
 
   if job + 1 < work.needs.size {
-    prove every rival: List<List<Thing>> {
-      if is_rival(rival, work.needs, work.capacity) {
-        keeps_up(work, job + 1, held.keys(), rival[job + 1], spent(work, rival, job + 1) - loads)
+    prove every rival: Rival<Thing> {
+      if is_rival(rival.held, work.needs, work.capacity) {
+        keeps_up(
+          work,
+          job + 1,
+          held.keys(),
+          rival.held[job + 1],
+          spent(work, rival.held, job + 1) - loads,
+        )
       }
     } by {
-      lead = spent(work, rival, job) - loads
-      job_ends(work, job, held.keys(), rival[job], lead)
-      rival_moves(work, job + 1, held.keys(), rival[job], rival[job + 1], lead)
+      lead = spent(work, rival.held, job) - loads
+      job_ends(work, job, held.keys(), rival.held[job], lead)
+      rival_moves(work, job + 1, held.keys(), rival.held[job], rival.held[job + 1], lead)
     }
   } else {
     // After the last job, a horizon of 0 compares the loads alone.
-    prove every rival: List<List<Thing>> {
-      if is_rival(rival, work.needs, work.capacity) { loads <= rival_loads(work.start, rival) }
+    prove every rival: Rival<Thing> {
+      if is_rival(rival.held, work.needs, work.capacity) {
+        loads <= rival_loads(work.start, rival.held)
+      }
     }
   }
 }

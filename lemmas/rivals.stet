@@ -1,0 +1,118 @@
+// Why beating every rival means beating every plan. Any steps that an operator could follow make a
+// rival, which is charged no more loads than the steps have changes. So `is_rival` doesn't admit
+// too few, and `rival_loads` doesn't count too many.
+
+import ../athand { Change, Step }
+import ../rules {
+  Rival, changes_in, held_after, is_enough, is_rival, is_workable, loads_in, rival_loads,
+}
+import ./counting { count_within, subset_is_no_larger }
+import ./replaying { stays_within }
+
+pub proof fn include_every_plan<Thing: Key>(start: [Thing?], needs: [List<Thing>], capacity: Size) {
+  claim every steps: List<Step<Thing>> {
+    if is_workable(start, steps, needs, capacity) {
+      is_enough(loads_in(steps), needs, capacity, start)
+    }
+  } by {
+    include_plan(start, steps, needs, capacity)
+  }
+}
+
+pub proof fn include_plan<Thing: Key>(
+  start: [Thing?],
+  steps: [Step<Thing>],
+  needs: [List<Thing>],
+  capacity: Size,
+) {
+  require is_workable(start, steps, needs, capacity)
+  claim is_enough(loads_in(steps), needs, capacity, start)
+
+  rival = Rival { held: as_rival(start, steps, capacity) }
+  prove every job in 0..steps.size {
+    every thing in needs[job] { rival.held[job].has(thing) }
+  } by {
+    prove steps == steps[..job + 1] + steps[job + 1..]
+    stays_within(start, changes_in(steps[..job + 1]), changes_in(steps[job + 1..]), capacity)
+  }
+
+  prove is_rival(rival.held, needs, capacity)
+  is_charged_no_more(start, steps, capacity)
+}
+
+spec fn as_rival<Thing: Key>(
+  start: [Thing?],
+  steps: [Step<Thing>],
+  capacity: Size,
+) -> List<List<Thing>> {
+  claim result.size == steps.size
+  claim every job, held in result {
+    held == things_held(start, changes_in(steps[..job + 1]), capacity)
+  }
+
+  if steps.is_empty() { return [] }
+  as_rival(start, steps[..steps.size - 1], capacity)
+    + [things_held(start, changes_in(steps), capacity)]
+}
+
+// The different things that are in the first few places, once some changes have been made.
+spec fn things_held<Thing: Key>(
+  start: [Thing?],
+  changes: [Change<Thing>],
+  places: Size,
+) -> List<Thing> {
+  claim result.size <= places and result.all_distinct(x => x)
+  claim every place in 0..places {
+    if held_after(start, changes, place) is some(thing) { result.has(thing) }
+  }
+
+  claim every thing in result {
+    any place in 0..places { held_after(start, changes, place) == thing }
+  }
+
+  if places == 0 { return [] }
+  lower = things_held(start, changes, places - 1)
+  thing = held_after(start, changes, places - 1) else return lower
+  if lower.has(thing) { lower } else { lower + [thing] }
+}
+
+proof fn is_charged_no_more<Thing: Key>(start: [Thing?], steps: [Step<Thing>], capacity: Size) {
+  claim rival_loads(start, as_rival(start, steps, capacity)) <= loads_in(steps)
+
+  if steps.last() is some(last) {
+    earlier = steps[..steps.size - 1]
+    is_charged_no_more(start, earlier, capacity)
+    prove changes_in(steps) == changes_in(earlier) + last.changes
+
+    before = things_held(start, changes_in(earlier), capacity)
+    after = things_held(start, changes_in(steps), capacity)
+    loaded = last.changes.map(change => change.load)
+    prove every place in 0..capacity {
+      held_after(start, changes_in(steps), place) == held_after(start, changes_in(earlier), place)
+        or any thing in loaded { held_after(start, changes_in(steps), place) == thing }
+    } by {
+      was_there_or_loaded(start, changes_in(earlier), last.changes, place)
+    }
+
+    prove every x in after { before.has(x) or loaded.has(x) }
+    if earlier.is_empty() {
+      count_within(after, x => not start.has(x), loaded, _ => true)
+    } else {
+      count_within(after, x => not before.has(x), loaded, _ => true)
+    }
+  }
+}
+
+proof fn was_there_or_loaded<Thing: Key>(
+  start: [Thing?],
+  done: [Change<Thing>],
+  more: [Change<Thing>],
+  place: Int,
+) {
+  claim held_after(start, done + more, place) == held_after(start, done, place)
+    or any change in more { held_after(start, done + more, place) == change.load }
+
+  if more.size > 0 {
+    was_there_or_loaded(start, done, more[..more.size - 1], place)
+  }
+}
