@@ -5,14 +5,17 @@
 // one too, so each gap has a least capacity that keeps it. A binary search finds those for all the
 // gaps together, in time proportional to gaps * log(gaps) * log(things).
 
+import ../lemmas/picking { picked }
+import ../lemmas/settled { is_blocked, is_settled, open_at }
 import ./work { Work }
 
 // The thing isn't needed at the times `from..to`, and is needed at `to`.
-type Gap { from: Size, to: Size } where from < to
+pub data Gap { from: Size, to: Size } where from < to
 
 // The gaps that are still undecided, in order of `from`. `taken` says how many places are spoken
 // for at each time, by the jobs' own needs and by gaps that are known to be kept.
 type Contest { gaps: List<Gap>, taken: List<Int> }
+  claim is_in_order(@gaps) and every gap in @gaps { gap.to <= @taken.size }
 
 // Returns the fewest loads with 0, 1, 2 and more extra places, up to the last that saves a load.
 pub fn loads_by_extra_places<Thing: Key + Copy + Owned>(work: Work<Thing>) -> List<Int> {
@@ -23,7 +26,11 @@ pub fn loads_by_extra_places<Thing: Key + Copy + Owned>(work: Work<Thing>) -> Li
 
   var gaps = List<Gap>(), taken = List.filled(work.needs.size, 0), first_loads = 0
   for job, things in work.needs {
+    invariant every gap in gaps { gap.to < work.needs.size }
+
     for thing in things {
+      invariant every gap in gaps { gap.to < work.needs.size }
+
       match idle_from.get(thing) {
         none => first_loads += 1
         some(from) if from > job => continue  // This job has already listed it.
@@ -66,6 +73,10 @@ fn Contest.split(self, capacity: Size) -> (Contest, Contest) {
   is_kept = @choose(capacity)
   var kept = List<Gap>(), dropped = List<Gap>(), change = List.filled(@taken.size + 1, 0)
   for i, gap in @gaps {
+    invariant kept == picked(@gaps, is_kept[..i], true)
+    invariant dropped == picked(@gaps, is_kept[..i], false)
+    invariant is_in_order(kept) and is_in_order(dropped)
+
     if is_kept[i] {
       kept.push(gap)
       change[gap.from] += 1
@@ -85,35 +96,102 @@ fn Contest.split(self, capacity: Size) -> (Contest, Contest) {
 }
 
 // Returns whether each gap is kept, if the one that ends last is dropped whenever places run out.
-// Ties have to go the same way for every capacity, so a gap's position settles them.
 fn Contest.choose(self, capacity: Size) -> List<Bool> {
-  var is_kept = List<Bool>(), ending = List.filled(@taken.size + 1, 0), open = 0
-  var by_end = Heap<(Size, Size)>()
+  require every places in @taken { 0 <= places <= capacity }
+  claim result.size == @gaps.size
+  claim is_settled(picked(@gaps, result, true), picked(@gaps, result, false), @taken, capacity)
+  claim never panics
+  claim terminates
+
+  var sweep = Sweep { ending: List.filled(@taken.size + 1, 0) }
   for time, places in @taken {
-    open -= ending[time]
-    for i in is_kept.size..@gaps.size {
+    invariant sweep.is_tracking(self, time) and sweep.is_right_before(self, capacity, time)
+    invariant every i, gap in @gaps { (i < sweep.is_kept.size) == (gap.from < time) }
+
+    sweep.open -= sweep.ending[time]
+    for i in sweep.is_kept.size..@gaps.size {
+      invariant sweep.is_kept.size == i
+      invariant sweep.is_tracking(self, time + 1) and sweep.is_right_before(self, capacity, time)
+      invariant every j, gap in @gaps {
+        if j < i { gap.from <= time } else { gap.from >= time }
+      }
+
       if @gaps[i].from > time { break }
-      by_end.push((@gaps[i].to, i), (a, b) => a > b)
-      is_kept.push(true)
-      ending[@gaps[i].to] += 1
-      open += 1
+      sweep.keep_next(self, capacity, time)
     }
 
-    // Gaps that have ended stay in the heap, but they rank below every open one.
-    for _ in capacity..places + open {
-      (to, i) = by_end.pop((a, b) => a > b) else panic("what's already taken fits")
-      is_kept[i] = false
-      ending[to] -= 1
-      open -= 1
+    while places + sweep.open > capacity {
+      invariant sweep.is_tracking(self, time + 1) and sweep.is_right_before(self, capacity, time)
+      invariant every i, gap in @gaps { (i < sweep.is_kept.size) == (gap.from <= time) }
+      decreases sweep.open
+
+      sweep.drop_last(self, capacity, time)
     }
+
+    proof count_same(sweep.kept(self), gap => gap.to >= time + 1, gap => gap.from <= time < gap.to)
   }
 
-  is_kept
+  sweep.is_kept
+}
+
+// What's been decided about the gaps that have started. Of those that are kept, `ending` counts the
+// ones that end at each time, and `open` the ones that haven't ended. Gaps that have ended stay in
+// the heap, but they rank below every open one.
+type Sweep {
+  is_kept: List<Bool> = [],
+  ending: List<Int>,
+  open: Int = 0,
+  by_end: Heap<(Size, Size)> = Heap(),
+}
+
+fn ends_later(a: (Size, Size), b: (Size, Size)) -> Bool { a > b }
+
+fn Sweep.keep_next(edit self, contest: Contest, capacity: Size, time: Size) {
+  proved require @is_kept.size < contest.gaps.size and contest.gaps[@is_kept.size].from == time
+  proved require @is_tracking(contest, time + 1) and @is_right_before(contest, capacity, time)
+  claim @is_kept == old @is_kept + [true]
+  claim @is_tracking(contest, time + 1) and @is_right_before(contest, capacity, time)
+  claim never panics
+
+  to = contest.gaps[@is_kept.size].to
+  @by_end.push((to, @is_kept.size), ends_later)
+  @is_kept.push(true)
+  @ending[to] += 1
+  @open += 1
+}
+
+fn Sweep.drop_last(edit self, contest: Contest, capacity: Size, time: Size) {
+  proved require time < contest.taken.size
+    and contest.taken[time] <= capacity < contest.taken[time] + @open
+  proved require @is_tracking(contest, time + 1) and @is_right_before(contest, capacity, time)
+  proved require every i in 0..@is_kept.size { contest.gaps[i].from <= time }
+  claim @is_kept.size == old @is_kept.size and @open == old @open - 1
+  claim @is_tracking(contest, time + 1) and @is_right_before(contest, capacity, time)
+  claim never panics
+
+  spec before = @kept(contest)
+  (to, i) = @by_end.pop(ends_later) else panic("what's already taken fits")
+  prove every gap in before { gap.to <= to }
+  prove to > time
+  proof picking.unmarking_removes(contest.gaps, @is_kept, i)
+  @is_kept[i] = false
+  @ending[to] -= 1
+  @open -= 1
+  proof settled.dropping_the_last(
+    before,
+    @kept(contest),
+    contest.gaps[i],
+    contest.taken,
+    capacity,
+    time,
+  )
 }
 
 // Merges each run of times in which no gap starts or ends, since only the busiest of them matters.
 // That keeps the work on a contest in proportion to its gaps.
 fn Contest.shortened(take gaps: List<Gap>, taken: [Int]) -> Contest {
+  proved require is_in_order(gaps) and every gap in gaps { gap.to <= taken.size }
+
   var is_boundary = List.filled(taken.size + 1, false)
   for gap in gaps {
     is_boundary[gap.from] = true
@@ -122,6 +200,11 @@ fn Contest.shortened(take gaps: List<Gap>, taken: [Int]) -> Contest {
 
   var merged = List<Int>(), new_time = List<Size>()
   for time, places in taken {
+    invariant new_time.size == time
+    invariant every j, later in new_time {
+      later <= merged.size and every i in 0..j { new_time[i] <= later }
+    }
+
     new_time.push(merged.size)
     if is_boundary[time] {
       merged.push(places)
@@ -133,4 +216,40 @@ fn Contest.shortened(take gaps: List<Gap>, taken: [Int]) -> Contest {
   new_time.push(merged.size)
   for edit gap in gaps { gap = Gap { from: new_time[gap.from], to: new_time[gap.to] } }
   Contest { gaps, taken: merged }
+}
+
+// The rest is only for the proofs.
+
+spec fn is_in_order(gaps: [Gap]) -> Bool {
+  every j in 0..gaps.size {
+    every i in 0..j { gaps[i].from <= gaps[j].from }
+  }
+}
+
+spec fn Sweep.kept(self, contest: Contest) -> [Gap] { picked(contest.gaps, @is_kept, true) }
+
+// Whether the counts and the heap agree with `is_kept`, if a gap is open until it's `soonest`.
+spec fn Sweep.is_tracking(self, contest: Contest, soonest: Int) -> Bool {
+  entries = @by_end.items()
+  @is_kept.size <= contest.gaps.size
+    and @ending.size == contest.taken.size + 1
+    and @open == @kept(contest).count(gap => gap.to >= soonest)
+    and (every time, count in @ending { count == @kept(contest).count(gap => gap.to == time) })
+    and is_heap(entries, ends_later)
+    and entries.all_distinct(entry => entry.1)
+    and (every (to, i) in entries {
+      i < @is_kept.size and @is_kept[i] and to == contest.gaps[i].to < @ending.size
+    })
+    and every i, is_kept in @is_kept { not is_kept or entries.has((contest.gaps[i].to, i)) }
+}
+
+// Whether there's room at every time before this one, and each gap that was dropped is blocked.
+spec fn Sweep.is_right_before(self, contest: Contest, capacity: Int, now: Int) -> Bool {
+  @is_kept.size <= contest.gaps.size
+    and (every time, places in contest.taken {
+      time >= now or places + open_at(@kept(contest), time) <= capacity
+    })
+    and every i, is_kept in @is_kept {
+      is_kept or is_blocked(contest.gaps[i], @kept(contest), contest.taken, capacity)
+    }
 }

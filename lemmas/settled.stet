@@ -1,0 +1,53 @@
+// What it means for a contest among gaps to be decided rightly.
+
+import ../core/savings { Gap }
+
+pub spec fn open_at(gaps: [Gap], time: Int) -> Int { gaps.count(gap => gap.from <= time < gap.to) }
+
+// The same, of the gaps that end by the horizon.
+pub spec fn open_until(gaps: [Gap], time: Int, horizon: Int) -> Int {
+  gaps.count(gap => gap.from <= time < gap.to <= horizon)
+}
+
+pub spec fn has_room(kept: [Gap], taken: [Int], capacity: Int) -> Bool {
+  every time, places in taken { places + open_at(kept, time) <= capacity }
+}
+
+// Whether the gaps that end by the horizon are enough to fill every place at this time.
+pub spec fn is_full(kept: [Gap], taken: [Int], capacity: Int, time: Int, horizon: Int) -> Bool {
+  0 <= time < taken.size and taken[time] + open_until(kept, time, horizon) >= capacity
+}
+
+// Whether keeping this gap would mean dropping one that ends no later.
+pub spec fn is_blocked(gap: Gap, kept: [Gap], taken: [Int], capacity: Int) -> Bool {
+  any time in gap.from..gap.to { is_full(kept, taken, capacity, time, gap.to) }
+}
+
+pub spec fn is_settled(kept: [Gap], dropped: [Gap], taken: [Int], capacity: Int) -> Bool {
+  has_room(kept, taken, capacity)
+    and every gap in dropped { is_blocked(gap, kept, taken, capacity) }
+}
+
+// If there's no room now for the gap that ends last, dropping it leaves it blocked, along with
+// every gap that has started and was blocked before.
+pub proof fn dropping_the_last(
+  before: [Gap],
+  after: [Gap],
+  last: Gap,
+  taken: [Int],
+  capacity: Size,
+  now: Size,
+) {
+  require is_permutation(after + [last], before), every gap in before { gap.to <= last.to }
+  require last.from <= now < last.to, now < taken.size, taken[now] + open_at(before, now) > capacity
+  claim is_blocked(last, after, taken, capacity)
+  claim every gap: Gap {
+    if gap.from <= now and is_blocked(gap, before, taken, capacity) {
+      is_blocked(gap, after, taken, capacity)
+    }
+  } by {
+    if gap.to >= last.to { prove is_full(after, taken, capacity, now, gap.to) }
+  }
+
+  prove is_full(after, taken, capacity, now, last.to)
+}
