@@ -7,6 +7,7 @@
 
 import ../lemmas/picking { picked }
 import ../lemmas/settled { is_blocked, is_settled, open_at }
+import ../lemmas/shortening { are_moved, is_alike, is_cut, is_merging }
 import ./work { Work }
 
 // The thing isn't needed at the times `from..to`, and is needed at `to`.
@@ -191,18 +192,32 @@ fn Sweep.drop_last(edit self, contest: Contest, capacity: Size, time: Size) {
 // That keeps the work on a contest in proportion to its gaps.
 fn Contest.shortened(take gaps: List<Gap>, taken: [Int]) -> Contest {
   proved require is_in_order(gaps) and every gap in gaps { gap.to <= taken.size }
+  claim result.gaps.size == old gaps.size
+  claim every busiest in result.taken { taken.has(busiest) }
+  claim every capacity: Size {
+    if every places in taken { places <= capacity } {
+      is_alike(old gaps, taken, result.gaps, result.taken, capacity)
+    }
+  }
+
+  claim never panics
+  claim terminates
 
   var is_boundary = List.filled(taken.size + 1, false)
-  for gap in gaps {
+  for at, gap in gaps {
+    invariant every done in gaps[..at] { is_boundary[done.from] and is_boundary[done.to] }
+
     is_boundary[gap.from] = true
     is_boundary[gap.to] = true
   }
 
   var merged = List<Int>(), new_time = List<Size>()
   for time, places in taken {
-    invariant new_time.size == time
-    invariant every j, later in new_time {
-      later <= merged.size and every i in 0..j { new_time[i] <= later }
+    spec so_far = new_time + [merged.size]
+
+    invariant is_merging(taken[..time], so_far, merged)
+    invariant every earlier in 0..time {
+      not is_boundary[earlier] or so_far[earlier] < so_far[earlier + 1]
     }
 
     new_time.push(merged.size)
@@ -214,7 +229,17 @@ fn Contest.shortened(take gaps: List<Gap>, taken: [Int]) -> Contest {
   }
 
   new_time.push(merged.size)
+  prove every gap in gaps { is_cut(new_time, gap.from) and is_cut(new_time, gap.to) }
   for edit gap in gaps { gap = Gap { from: new_time[gap.from], to: new_time[gap.to] } }
+  prove are_moved(old gaps, new_time, gaps)
+  prove every capacity: Size {
+    if every places in taken { places <= capacity } {
+      is_alike(old gaps, taken, gaps, merged, capacity)
+    }
+  } by {
+    shortening.keeps_it_alike(old gaps, taken, new_time, gaps, merged, capacity)
+  }
+
   Contest { gaps, taken: merged }
 }
 

@@ -28,6 +28,32 @@ pub spec fn is_settled(kept: [Gap], dropped: [Gap], taken: [Int], capacity: Int)
     and every gap in dropped { is_blocked(gap, kept, taken, capacity) }
 }
 
+pub spec data Outcome { kept: List<Gap>, dropped: List<Gap> }
+
+pub spec fn Outcome.settles(self, gaps: [Gap], taken: [Int], capacity: Int) -> Bool {
+  is_permutation(@kept + @dropped, gaps) and is_settled(@kept, @dropped, taken, capacity)
+}
+
+// Whether the contest can be settled by dropping this many gaps.
+pub spec fn drops(gaps: [Gap], taken: [Int], capacity: Int, count: Int) -> Bool {
+  any outcome: Outcome {
+    outcome.settles(gaps, taken, capacity) and outcome.dropped.size == count
+  }
+}
+
+pub proof fn order_is_ignored(
+  kept: [Gap],
+  dropped: [Gap],
+  other_kept: [Gap],
+  other_dropped: [Gap],
+  taken: [Int],
+  capacity: Int,
+) {
+  require is_permutation(other_kept, kept), is_permutation(other_dropped, dropped)
+  require is_settled(kept, dropped, taken, capacity)
+  claim is_settled(other_kept, other_dropped, taken, capacity)
+}
+
 // If there's no room now for the gap that ends last, dropping it leaves it blocked, along with
 // every gap that has started and was blocked before.
 pub proof fn dropping_the_last(
