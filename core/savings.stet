@@ -5,8 +5,9 @@
 // one too, so each gap has a least capacity that keeps it. A binary search finds those for all the
 // gaps together, in time proportional to gaps * log(gaps) * log(things).
 
+import ../lemmas/nesting { is_taken_with }
 import ../lemmas/picking { picked }
-import ../lemmas/settled { is_blocked, is_settled, open_at }
+import ../lemmas/settled { Outcome, has_room, is_blocked, is_settled, open_at }
 import ../lemmas/shortening { are_moved, is_alike, is_cut, is_merging }
 import ./work { Work }
 
@@ -17,6 +18,7 @@ pub data Gap { from: Size, to: Size } where from < to
 // for at each time, by the jobs' own needs and by gaps that are known to be kept.
 type Contest { gaps: List<Gap>, taken: List<Int> }
   claim is_in_order(@gaps) and every gap in @gaps { gap.to <= @taken.size }
+  claim every places in @taken { places >= 0 }
 
 // Returns the fewest loads with 0, 1, 2 and more extra places, up to the last that saves a load.
 pub fn loads_by_extra_places<Thing: Key + Copy + Owned>(work: Work<Thing>) -> List<Int> {
@@ -71,12 +73,23 @@ fn savings(contest: Contest, low: Size, high: Size) -> List<Int> {
 // Decides the gaps for one capacity. Returns the contest among those that were kept, for smaller
 // capacities, and the contest among those that were dropped, for larger ones.
 fn Contest.split(self, capacity: Size) -> (Contest, Contest) {
+  require every places in @taken { places <= capacity }
+  claim result.0.gaps.size + result.1.gaps.size == @gaps.size
+  claim result.0.keeps_all(capacity) and result.1.keeps_none(capacity)
+  claim every fewer in 0..=capacity { @leaves_to_kept(result.0, result.1.gaps.size, fewer) }
+  claim every more: Size { more < capacity or @leaves_to_dropped(result.1, more) }
+  claim never panics
+  claim terminates
+
   is_kept = @choose(capacity)
   var kept = List<Gap>(), dropped = List<Gap>(), change = List.filled(@taken.size + 1, 0)
   for i, gap in @gaps {
     invariant kept == picked(@gaps, is_kept[..i], true)
     invariant dropped == picked(@gaps, is_kept[..i], false)
     invariant is_in_order(kept) and is_in_order(dropped)
+    invariant every time, net in change {
+      net == kept.count(gap => gap.from == time) - kept.count(gap => gap.to == time)
+    }
 
     if is_kept[i] {
       kept.push(gap)
@@ -89,16 +102,37 @@ fn Contest.split(self, capacity: Size) -> (Contest, Contest) {
 
   var taken_with_kept = List<Int>(), open = 0
   for time, places in @taken {
+    invariant open == open_at(kept, time - 1)
+    invariant is_taken_with(kept, @taken[..time], taken_with_kept)
+
     open += change[time]
     taken_with_kept.push(places + open)
   }
 
-  (Contest.shortened(kept, @taken), Contest.shortened(dropped, taken_with_kept))
+  spec outcome = Outcome { kept, dropped }
+  proof picking.loses_nothing(@gaps, is_kept)
+  prove outcome.settles(@gaps, @taken, capacity)
+  among_kept = Contest.shortened(kept, @taken)
+  among_dropped = Contest.shortened(dropped, taken_with_kept)
+  prove every fewer in 0..=capacity {
+    @leaves_to_kept(among_kept, outcome.dropped.size, fewer)
+  } by {
+    nesting.with_fewer_places(@gaps, @taken, capacity, outcome, fewer)
+  }
+
+  proof nesting.with_more_places(@gaps, @taken, capacity, outcome, taken_with_kept, capacity)
+  prove every more: Size {
+    if more >= capacity { @leaves_to_dropped(among_dropped, more) }
+  } by {
+    nesting.with_more_places(@gaps, @taken, capacity, outcome, taken_with_kept, more)
+  }
+
+  (among_kept, among_dropped)
 }
 
 // Returns whether each gap is kept, if the one that ends last is dropped whenever places run out.
 fn Contest.choose(self, capacity: Size) -> List<Bool> {
-  require every places in @taken { 0 <= places <= capacity }
+  proved require every places in @taken { places <= capacity }
   claim result.size == @gaps.size
   claim is_settled(picked(@gaps, result, true), picked(@gaps, result, false), @taken, capacity)
   claim never panics
@@ -192,6 +226,7 @@ fn Sweep.drop_last(edit self, contest: Contest, capacity: Size, time: Size) {
 // That keeps the work on a contest in proportion to its gaps.
 fn Contest.shortened(take gaps: List<Gap>, taken: [Int]) -> Contest {
   proved require is_in_order(gaps) and every gap in gaps { gap.to <= taken.size }
+  proved require every places in taken { places >= 0 }
   claim result.gaps.size == old gaps.size
   claim every busiest in result.taken { taken.has(busiest) }
   claim every capacity: Size {
@@ -249,6 +284,29 @@ spec fn is_in_order(gaps: [Gap]) -> Bool {
   every j in 0..gaps.size {
     every i in 0..j { gaps[i].from <= gaps[j].from }
   }
+}
+
+spec fn Contest.drops(self, capacity: Int, count: Int) -> Bool {
+  settled.drops(@gaps, @taken, capacity, count)
+}
+
+spec fn Contest.keeps_all(self, capacity: Int) -> Bool { has_room(@gaps, @taken, capacity) }
+
+spec fn Contest.keeps_none(self, capacity: Int) -> Bool { is_settled([], @gaps, @taken, capacity) }
+
+// Whether the contest among the kept gaps settles this one, with a smaller capacity.
+spec fn Contest.leaves_to_kept(self, kept: Contest, dropped: Int, fewer: Size) -> Bool {
+  if every places in @taken { places <= fewer } {
+    (not @keeps_none(fewer) or kept.keeps_none(fewer)) and every count: Size {
+      not kept.drops(fewer, count) or @drops(fewer, count + dropped)
+    }
+  }
+}
+
+// Whether the contest among the dropped gaps settles this one, with a larger capacity.
+spec fn Contest.leaves_to_dropped(self, dropped: Contest, more: Size) -> Bool {
+  (not @keeps_all(more) or dropped.keeps_all(more))
+    and every count: Size { not dropped.drops(more, count) or @drops(more, count) }
 }
 
 spec fn Sweep.kept(self, contest: Contest) -> [Gap] { picked(contest.gaps, @is_kept, true) }

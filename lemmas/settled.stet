@@ -41,6 +41,53 @@ pub spec fn drops(gaps: [Gap], taken: [Int], capacity: Int, count: Int) -> Bool 
   }
 }
 
+// The last time before the horizon that's full of gaps that end by then, or else -1.
+pub spec fn last_full(kept: [Gap], taken: [Int], capacity: Int, horizon: Size) -> Int {
+  claim -1 <= result < horizon
+  claim result == -1 or is_full(kept, taken, capacity, result, horizon)
+  claim every time in result + 1..horizon { not is_full(kept, taken, capacity, time, horizon) }
+
+  range_list(0, horizon).find_last_where(time => is_full(kept, taken, capacity, time, horizon))
+    else -1
+}
+
+// Every blocked gap that ends by the horizon has started by the last full time.
+pub proof fn blocked_gaps_start_early(
+  dropped: [Gap],
+  kept: [Gap],
+  taken: [Int],
+  capacity: Int,
+  horizon: Size,
+) {
+  require every gap in dropped { is_blocked(gap, kept, taken, capacity) }
+  claim every gap in dropped {
+    if gap.to <= horizon { gap.from <= last_full(kept, taken, capacity, horizon) }
+  } by {
+    time = last_full(kept, taken, capacity, gap.to)
+    prove open_until(kept, time, gap.to) <= open_until(kept, time, horizon)
+    prove is_full(kept, taken, capacity, time, horizon)
+  }
+}
+
+// So those that are open at a later time were all open then too.
+pub proof fn blocked_gaps_meet(
+  dropped: [Gap],
+  kept: [Gap],
+  taken: [Int],
+  capacity: Int,
+  time: Int,
+  horizon: Size,
+) {
+  spec full = last_full(kept, taken, capacity, horizon)
+
+  require every gap in dropped { is_blocked(gap, kept, taken, capacity) }
+  require full < time
+
+  claim open_until(dropped, time, horizon) <= open_until(dropped, full, horizon)
+
+  blocked_gaps_start_early(dropped, kept, taken, capacity, horizon)
+}
+
 pub proof fn order_is_ignored(
   kept: [Gap],
   dropped: [Gap],
