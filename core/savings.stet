@@ -9,6 +9,9 @@ import ../lemmas/nesting { is_taken_with }
 import ../lemmas/picking { picked }
 import ../lemmas/settled { Outcome, has_room, is_blocked, is_settled, open_at }
 import ../lemmas/shortening { are_moved, is_alike, is_cut, is_merging }
+import ../lemmas/waits {
+  are_gaps_of, different, firsts_in, idle_since, uses_before, uses_by, waits_in,
+}
 import ./work { Work }
 
 // The thing isn't needed at the times `from..to`, and is needed at `to`.
@@ -20,19 +23,62 @@ type Contest { gaps: List<Gap>, taken: List<Int> }
   claim is_in_order(@gaps) and every gap in @gaps { gap.to <= @taken.size }
   claim every places in @taken { places >= 0 }
 
+// All the gaps in some work. `first_loads` counts the things that are needed and aren't loaded at
+// the start. With `thing_count` places, there's one for every thing, so every gap is kept.
+type Survey { contest: Contest, first_loads: Size, thing_count: Size }
+
 // Returns the fewest loads with 0, 1, 2 and more extra places, up to the last that saves a load.
 pub fn loads_by_extra_places<Thing: Key + Copy + Owned>(work: Work<Thing>) -> List<Int> {
+  Survey { contest, first_loads, thing_count } = Survey.of(work)
+  (_, dropped) = contest.split(work.capacity)
+  var loads: List<Int> = [first_loads + dropped.gaps.size]
+
+  for saved in savings(dropped, work.capacity, thing_count) {
+    so_far = loads[loads.size - 1]
+    if so_far > first_loads { loads.push(so_far - saved) }
+  }
+
+  loads
+}
+
+fn Survey.of<Thing: Key + Copy + Owned>(work: Work<Thing>) -> Survey {
+  claim every places in result.contest.taken { places <= work.capacity }
+  claim result.contest.keeps_all(result.thing_count)
+  claim never panics
+  claim terminates
+
   var idle_from = Map<Thing, Size>()
-  for held in work.start {
+  for place, held in work.start {
+    invariant every thing: Thing {
+      (idle_from.get(thing) else -1) == if work.start[..place].has(thing) { 0 } else { -1 }
+    }
+
     if held is some(thing) { idle_from[thing] = 0 }
   }
 
   var gaps = List<Gap>(), taken = List.filled(work.needs.size, 0), first_loads = 0
   for job, things in work.needs {
-    invariant every gap in gaps { gap.to < work.needs.size }
+    invariant every thing: Thing {
+      (idle_from.get(thing) else -1) == idle_since(work, job, thing)
+    }
 
-    for thing in things {
-      invariant every gap in gaps { gap.to < work.needs.size }
+    invariant are_gaps_of(work, waits_in(work, uses_before(work, job)), gaps)
+    invariant first_loads == firsts_in(work, uses_before(work, job)).size <= idle_from.size
+    invariant every time, places in taken {
+      places == if time < job { different(work.needs[time]).size } else { 0 }
+    }
+
+    for at, thing in things {
+      spec uses = uses_before(work, job) + uses_by(job, things[..at])
+
+      invariant every other: Thing {
+        (idle_from.get(other) else -1)
+          == if things[..at].has(other) { job + 1 } else { idle_since(work, job, other) }
+      }
+
+      invariant are_gaps_of(work, waits_in(work, uses), gaps)
+      invariant first_loads == firsts_in(work, uses).size <= idle_from.size
+      invariant taken[job] == different(things[..at]).size
 
       match idle_from.get(thing) {
         none => first_loads += 1
@@ -45,17 +91,10 @@ pub fn loads_by_extra_places<Thing: Key + Copy + Owned>(work: Work<Thing>) -> Li
     }
   }
 
+  proof waits.needs_have_room(work, taken)
+  proof waits.all_have_room(work, gaps, taken, idle_from.keys())
   gaps.sort_by_int(gap => gap.from)
-  (_, dropped) = Contest { gaps, taken }.split(work.capacity)
-  var loads: List<Int> = [first_loads + dropped.gaps.size]
-
-  // With a place for every thing, every gap is kept.
-  for saved in savings(dropped, work.capacity, idle_from.size) {
-    so_far = loads[loads.size - 1]
-    if so_far > first_loads { loads.push(so_far - saved) }
-  }
-
-  loads
+  Survey { contest: Contest { gaps, taken }, first_loads, thing_count: idle_from.size }
 }
 
 // Given gaps that are kept with `high` places and not with `low`, returns how many more of them are

@@ -124,3 +124,44 @@ pub proof fn dropping_the_last(
 
   prove is_full(after, taken, capacity, now, last.to)
 }
+
+// No other choice of gaps that there's room for keeps more of those that end by the horizon. Those
+// that end by the last full time are a smaller case of the same. No more could be open at that
+// time, and none that starts after it was dropped.
+pub proof fn keeps_the_most(
+  gaps: [Gap],
+  taken: [Int],
+  capacity: Size,
+  best: Outcome,
+  other: Outcome,
+  horizon: Size,
+) {
+  require best.settles(gaps, taken, capacity)
+  require is_permutation(other.kept + other.dropped, gaps), has_room(other.kept, taken, capacity)
+  claim other.kept.count(gap => gap.to <= horizon) <= best.kept.count(gap => gap.to <= horizon)
+  decreases horizon
+
+  full = last_full(best.kept, taken, capacity, horizon)
+  blocked_gaps_start_early(best.dropped, best.kept, taken, capacity, horizon)
+  prove starting_after(best.dropped, full, horizon) == 0
+  prove starting_after(other.kept, full, horizon) <= starting_after(gaps, full, horizon)
+  prove starting_after(best.kept, full, horizon) == starting_after(gaps, full, horizon)
+  three_kinds(best.kept, full, horizon)
+  three_kinds(other.kept, full, horizon)
+  if full >= 0 {
+    keeps_the_most(gaps, taken, capacity, best, other, full)
+    prove open_until(other.kept, full, horizon) <= open_at(other.kept, full)
+  }
+}
+
+spec fn starting_after(gaps: [Gap], time: Int, horizon: Int) -> Int {
+  gaps.count(gap => time < gap.from and gap.to <= horizon)
+}
+
+proof fn three_kinds(gaps: [Gap], time: Int, horizon: Int) {
+  require time < horizon
+  claim gaps.count(gap => gap.to <= horizon)
+    == gaps.count(gap => gap.to <= time)
+      + open_until(gaps, time, horizon)
+      + starting_after(gaps, time, horizon)
+}
