@@ -5,6 +5,7 @@
 // one too, so each gap has a least capacity that keeps it. A binary search finds those for all the
 // gaps together, in time proportional to gaps * log(gaps) * log(things).
 
+import ../lemmas/costs { counts_loads }
 import ../lemmas/nesting { is_taken_with }
 import ../lemmas/picking { picked }
 import ../lemmas/settled { Outcome, has_room, is_blocked, is_settled, open_at }
@@ -44,6 +45,7 @@ pub fn loads_by_extra_places<Thing: Key + Copy + Owned>(work: Work<Thing>) -> Li
 fn Survey.of<Thing: Key + Copy + Owned>(work: Work<Thing>) -> Survey {
   claim every places in result.contest.taken { places <= work.capacity }
   claim result.contest.keeps_all(result.thing_count)
+  claim counts_loads(work, result.first_loads, result.contest.gaps, result.contest.taken)
   claim never panics
   claim terminates
 
@@ -93,7 +95,9 @@ fn Survey.of<Thing: Key + Copy + Owned>(work: Work<Thing>) -> Survey {
 
   proof waits.needs_have_room(work, taken)
   proof waits.all_have_room(work, gaps, taken, idle_from.keys())
+  spec unsorted = gaps
   gaps.sort_by_int(gap => gap.from)
+  proof costs.gaps_count_loads(work, unsorted, gaps, taken)
   Survey { contest: Contest { gaps, taken }, first_loads, thing_count: idle_from.size }
 }
 
