@@ -13,8 +13,8 @@ import ./core/work { Work }
 import ./lemmas/replaying
 import ./lemmas/rivals
 import ./rules {
-  all_fits, can_be_made, changes_in, is_fewest, is_layout_after, is_the_reason, is_workable,
-  loads_in, serves_each_job,
+  all_fits, can_be_made, changes_in, is_fewest, is_layout_after, is_table_of_loads, is_the_reason,
+  is_workable, loads_in, serves_each_job,
 }
 
 // Take `remove` out of the place, unless that's none, and then put `load` in.
@@ -98,6 +98,13 @@ pub fn loads_by_extra_places<Job, Thing: Key + Copy + Owned>(
 
   claim succeeds == all_fits(wanted, capacity, loaded)
   claim if fails refusal { is_the_reason(refusal, wanted, capacity, loaded) }
+  claim if succeeds {
+    is_table_of_loads(result, wanted, capacity, loaded[..min(loaded.size, capacity)])
+  }
+
+  // Its one recursion halves the number of things each time, so it's never more than 33 calls deep.
+  claim never panics except ["deep recursion"]
+  claim terminates
 
   savings.loads_by_extra_places(Work.new(jobs.map(needs), capacity, loaded))
 }

@@ -180,6 +180,29 @@ pub spec fn is_enough<Thing: Key>(
   }
 }
 
+pub spec fn is_least<Thing: Key>(
+  loads: Int,
+  needs: [List<Thing>],
+  capacity: Int,
+  start: [Thing?],
+) -> Bool {
+  is_fewest(loads, needs, capacity, start) and is_enough(loads, needs, capacity, start)
+}
+
+// Whether a list has the least loads for 0, 1, 2 and more extra places. Its last item has to hold
+// for any more places too, and has to be the first that's so low.
+pub spec fn is_table_of_loads<Thing: Key>(
+  loads: [Int],
+  needs: [List<Thing>],
+  capacity: Int,
+  start: [Thing?],
+) -> Bool {
+  last = loads.size - 1
+  last >= 0 and (every extra in 0..last { loads[extra] > loads[last] }) and every places: Size {
+    places < capacity or is_least(loads[min(places - capacity, last)], needs, places, start)
+  }
+}
+
 // Whether an operator could follow these steps, and have every job's needs in place.
 pub spec fn is_workable<Thing: Key>(
   start: [Thing?],

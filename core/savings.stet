@@ -13,6 +13,7 @@ import ../lemmas/shortening { are_moved, is_alike, is_cut, is_merging }
 import ../lemmas/waits {
   are_gaps_of, different, firsts_in, idle_since, uses_before, uses_by, waits_in,
 }
+import ../rules { is_least, is_table_of_loads }
 import ./work { Work }
 
 // The thing isn't needed at the times `from..to`, and is needed at `to`.
@@ -30,13 +31,36 @@ type Survey { contest: Contest, first_loads: Size, thing_count: Size }
 
 // Returns the fewest loads with 0, 1, 2 and more extra places, up to the last that saves a load.
 pub fn loads_by_extra_places<Thing: Key + Copy + Owned>(work: Work<Thing>) -> List<Int> {
+  claim is_table_of_loads(result, work.needs, work.capacity, work.start)
+  claim never panics except ["deep recursion"]
+  claim terminates
+
   Survey { contest, first_loads, thing_count } = Survey.of(work)
   (_, dropped) = contest.split(work.capacity)
   var loads: List<Int> = [first_loads + dropped.gaps.size]
+  saved_by_place = savings(dropped, work.capacity, max(thing_count, work.capacity))
+  for extra, saved in saved_by_place {
+    invariant 0 < loads.size <= extra + 1
+    invariant loads.size == extra + 1 or loads[loads.size - 1] == first_loads
+    invariant every i in 0..loads.size - 1 { loads[i] > first_loads }
+    invariant every i in 0..=extra {
+      loads[min(i, loads.size - 1)] == first_loads + saved_by_place[i..].sum()
+    }
 
-  for saved in savings(dropped, work.capacity, thing_count) {
+    prove saved_by_place[extra..].sum() == saved + saved_by_place[extra + 1..].sum()
+    prove saved_by_place[extra + 1..].sum() >= 0
     so_far = loads[loads.size - 1]
     if so_far > first_loads { loads.push(so_far - saved) }
+  }
+
+  prove every places: Size {
+    if places >= work.capacity {
+      is_least(loads[min(places - work.capacity, loads.size - 1)], work.needs, places, work.start)
+    }
+  } by {
+    count = saved_by_place[min(places - work.capacity, saved_by_place.size)..].sum()
+    prove dropped.drops(places, count)
+    prove contest.drops(places, count)
   }
 
   loads
@@ -104,19 +128,48 @@ fn Survey.of<Thing: Key + Copy + Owned>(work: Work<Thing>) -> Survey {
 // Given gaps that are kept with `high` places and not with `low`, returns how many more of them are
 // kept with each place after the first `low`.
 fn savings(contest: Contest, low: Size, high: Size) -> List<Int> {
+  proved require low <= high and contest.keeps_none(low) and contest.keeps_all(high)
+  claim result.size == high - low and result.sum() == contest.gaps.size
+  claim every saved in result { saved >= 0 }
+
+  // With any number of places, the gaps that are dropped are those that later places would save.
+  claim every places: Size {
+    places < low or contest.drops(places, result[min(places - low, result.size)..].sum())
+  }
+
+  claim never panics except ["deep recursion"]
+  claim terminates
   decreases high - low
 
-  if contest.gaps.is_empty() { return List.filled(max(high - low, 0), 0) }
+  proof settled.at_the_ends(contest.gaps, contest.taken, low, high)
+  if contest.gaps.is_empty() { return List.filled(high - low, 0) }
   if high <= low + 1 { return [contest.gaps.size] }
   middle = low + (high - low) / 2
   (kept, dropped) = contest.split(middle)
-  savings(kept, low, middle) + savings(dropped, middle, high)
+  lower = savings(kept, low, middle)
+  higher = savings(dropped, middle, high)
+  prove every places: Size {
+    if places >= low {
+      contest.drops(places, (lower + higher)[min(places - low, high - low)..].sum())
+    }
+  } by {
+    if places < middle {
+      prove (lower + higher)[places - low..] == lower[places - low..] + higher
+      prove kept.drops(places, lower[places - low..].sum())
+    } else {
+      prove (lower + higher)[min(places - low, high - low)..]
+        == higher[min(places - middle, higher.size)..]
+      prove dropped.drops(places, higher[min(places - middle, higher.size)..].sum())
+    }
+  }
+
+  lower + higher
 }
 
 // Decides the gaps for one capacity. Returns the contest among those that were kept, for smaller
 // capacities, and the contest among those that were dropped, for larger ones.
 fn Contest.split(self, capacity: Size) -> (Contest, Contest) {
-  require every places in @taken { places <= capacity }
+  proved require every places in @taken { places <= capacity }
   claim result.0.gaps.size + result.1.gaps.size == @gaps.size
   claim result.0.keeps_all(capacity) and result.1.keeps_none(capacity)
   claim every fewer in 0..=capacity { @leaves_to_kept(result.0, result.1.gaps.size, fewer) }

@@ -101,6 +101,22 @@ pub proof fn order_is_ignored(
   claim is_settled(other_kept, other_dropped, taken, capacity)
 }
 
+// A contest that keeps nothing with `low` places and has room for everything with `high`.
+pub proof fn at_the_ends(gaps: [Gap], taken: [Int], low: Size, high: Size) {
+  require is_settled([], gaps, taken, low), has_room(gaps, taken, high)
+  claim gaps.is_empty() or low < high
+  claim drops(gaps, taken, low, gaps.size)
+  claim every places: Size {
+    if places >= high or (places >= low and gaps.is_empty()) { drops(gaps, taken, places, 0) }
+  } by {
+    prove Outcome { kept: gaps, dropped: [] }.settles(gaps, taken, places)
+  }
+
+  prove Outcome { kept: [], dropped: gaps }.settles(gaps, taken, low)
+
+  if gaps.first() is some(gap) { prove open_at(gaps, last_full([], taken, low, gap.to)) > 0 }
+}
+
 // If there's no room now for the gap that ends last, dropping it leaves it blocked, along with
 // every gap that has started and was blocked before.
 pub proof fn dropping_the_last(
