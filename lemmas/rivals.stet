@@ -4,7 +4,7 @@
 
 import ../athand { Change, Step }
 import ../rules {
-  Rival, changes_in, held_after, is_enough, is_rival, is_workable, loads_in, rival_loads,
+  Rival, changes_in, held_after, is_enough, is_rival, is_within, is_workable, loads_in, rival_loads,
 }
 import ./counting { count_within, subset_is_no_larger }
 import ./replaying { stays_within }
@@ -38,6 +38,26 @@ pub proof fn include_plan<Thing: Key>(
 
   prove is_rival(rival.held, needs, capacity)
   is_charged_no_more(start, steps, capacity)
+}
+
+// Only the things that a layout starts with matter, and not how many empty places it lists.
+pub proof fn ignore_empty_places<Thing: Key>(start: [Thing?], longer: [Thing?]) {
+  require start.is_prefix_of(longer), is_within(longer, start.size)
+  claim every rival: Rival<Thing> {
+    rival_loads(start, rival.held) == rival_loads(longer, rival.held)
+  } by {
+    is_charged_alike(start, longer, rival.held)
+  }
+}
+
+proof fn is_charged_alike<Thing: Key>(start: [Thing?], longer: [Thing?], rival: [List<Thing>]) {
+  require start.is_prefix_of(longer), is_within(longer, start.size)
+  claim rival_loads(start, rival) == rival_loads(longer, rival)
+
+  if rival.size > 0 {
+    is_charged_alike(start, longer, rival[..rival.size - 1])
+    count_same(rival[0], x => not start.has(x), x => not longer.has(x))
+  }
 }
 
 spec fn as_rival<Thing: Key>(
