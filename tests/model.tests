@@ -34,6 +34,18 @@ fn next_need(jobs: [List<Int>], from: Size, thing: Int) -> Int {
   jobs[from..].find_where(job => job.has(thing)) else jobs.size
 }
 
+// The lowest empty place, or else the lowest of those whose things are needed furthest ahead. Any
+// copy of a thing after its first is a spare, and is never needed.
+fn place_to_fill(places: [Int?], jobs: [List<Int>], job: Size) -> Int? {
+  if places.find(none) is some(empty) { return empty }
+  things = places.filter_map(held => held)
+  due = List.filled_by(things.size, place => {
+    if things[..place].has(things[place]) { jobs.size } else { next_need(jobs, job, things[place]) }
+  })
+
+  due.find(try due.max())
+}
+
 // Follows a plan as an operator would, and returns how many loads that took.
 fn carry_out(plan: Plan<Int>, jobs: [List<Int>], capacity: Size, loaded: [Int?]) -> Int {
   var places = List.filled_by(capacity, place => loaded.get(place) else none), loads = 0
@@ -42,6 +54,7 @@ fn carry_out(plan: Plan<Int>, jobs: [List<Int>], capacity: Size, loaded: [Int?])
     for change in step.changes {
       expect change.place < capacity and places[change.place] == change.remove
       expect jobs[job].has(change.load) and not places.has(change.load)
+      expect change.place == place_to_fill(places, jobs, job)
       if change.remove is some(removed) {
         expect not places.has(none)
         is_spare = places.count(held => held == removed) > 1
@@ -54,6 +67,7 @@ fn carry_out(plan: Plan<Int>, jobs: [List<Int>], capacity: Size, loaded: [Int?])
     }
 
     expect step.places.map(place => places[place]) == jobs[job].map(thing => some(thing))
+    expect step.places.all(place => not places[..place].has(places[place]))
 
     var shown = plan.layout_during(job)
     shown.grow_to(capacity, none)
