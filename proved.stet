@@ -1,9 +1,9 @@
 // This file is only here for its proofs. A generic function is proved for the types that it's
 // given, so this gives it Text, Int and a record, with any needs at all.
-import ./athand { Plan, Refusal }
+import ./athand { Refusal }
 import ./lemmas/replaying
 import ./lemmas/rivals
-import ./rules { all_fits, changes_in, held_in, is_within }
+import ./rules { all_fits, changes_in, is_within }
 
 pub data Thread { maker: Text, shade: Int }
 
@@ -22,7 +22,6 @@ fn seen_during<Thing: Key + Copy + Owned>(
   plan = athand.plan(jobs, things => things, capacity, loaded)
   spec done = changes_in(plan.steps[..job + 1])
   spec more = changes_in(plan.steps[job + 1..])
-  prove plan.steps == plan.steps[..job + 1] + plan.steps[job + 1..]
   proof replaying.stays_within(plan.start, done, more, capacity)
   plan.layout_during(job)
 }

@@ -9,7 +9,7 @@ import ../lemmas/costs { counts_loads }
 import ../lemmas/nesting { is_taken_with }
 import ../lemmas/picking { picked }
 import ../lemmas/settled { Outcome, has_room, is_blocked, is_settled, open_at }
-import ../lemmas/shortening { are_moved, is_alike, is_cut, is_merging }
+import ../lemmas/shortening { is_alike, is_merging }
 import ../lemmas/waits {
   are_gaps_of, different, firsts_in, idle_since, uses_before, uses_by, waits_in,
 }
@@ -40,7 +40,6 @@ pub fn loads_by_extra_places<Thing: Key + Copy + Owned>(work: Work<Thing>) -> Li
   var loads: List<Int> = [first_loads + dropped.gaps.size]
   saved_by_place = savings(dropped, work.capacity, max(thing_count, work.capacity))
   for extra, saved in saved_by_place {
-    invariant 0 < loads.size <= extra + 1
     invariant loads.size == extra + 1 or loads[loads.size - 1] == first_loads
     invariant every i in 0..loads.size - 1 { loads[i] > first_loads }
     invariant every i in 0..=extra {
@@ -48,7 +47,6 @@ pub fn loads_by_extra_places<Thing: Key + Copy + Owned>(work: Work<Thing>) -> Li
     }
 
     prove saved_by_place[extra..].sum() == saved + saved_by_place[extra + 1..].sum()
-    prove saved_by_place[extra + 1..].sum() >= 0
     so_far = loads[loads.size - 1]
     if so_far > first_loads { loads.push(so_far - saved) }
   }
@@ -57,10 +55,6 @@ pub fn loads_by_extra_places<Thing: Key + Copy + Owned>(work: Work<Thing>) -> Li
     if places >= work.capacity {
       is_least(loads[min(places - work.capacity, loads.size - 1)], work.needs, places, work.start)
     }
-  } by {
-    count = saved_by_place[min(places - work.capacity, saved_by_place.size)..].sum()
-    prove dropped.drops(places, count)
-    prove contest.drops(places, count)
   }
 
   loads
@@ -154,12 +148,10 @@ fn savings(contest: Contest, low: Size, high: Size) -> List<Int> {
     }
   } by {
     if places < middle {
-      prove (lower + higher)[places - low..] == lower[places - low..] + higher
       prove kept.drops(places, lower[places - low..].sum())
     } else {
       prove (lower + higher)[min(places - low, high - low)..]
         == higher[min(places - middle, higher.size)..]
-      prove dropped.drops(places, higher[min(places - middle, higher.size)..].sum())
     }
   }
 
@@ -360,9 +352,7 @@ fn Contest.shortened(take gaps: List<Gap>, taken: [Int]) -> Contest {
   }
 
   new_time.push(merged.size)
-  prove every gap in gaps { is_cut(new_time, gap.from) and is_cut(new_time, gap.to) }
   for edit gap in gaps { gap = Gap { from: new_time[gap.from], to: new_time[gap.to] } }
-  prove are_moved(old gaps, new_time, gaps)
   prove every capacity: Size {
     if every places in taken { places <= capacity } {
       is_alike(old gaps, taken, gaps, merged, capacity)

@@ -6,10 +6,10 @@ import ../core/work { Work }
 import ../rules { Rival, is_enough, is_fewest, is_rival, rival_loads }
 import ./counting { subset_is_no_larger }
 import ./picking { marks_of, picked }
-import ./settled { Outcome, drops, has_room, open_at }
+import ./settled { Outcome, drops, open_at }
 import ./waits {
   Use, are_gaps_of, are_uses, each_takes_a_place, firsts_in, held_during, idle_since, is_taken_by,
-  is_waiting, picks_alike, uses_before, waits_in,
+  picks_alike, uses_before, waits_in,
 }
 
 // Whether the first loads and the gaps that are dropped make the fewest loads, with any capacity.
@@ -63,7 +63,6 @@ pub proof fn gaps_count_loads<Thing: Key>(
       }
     }
   } by {
-    prove outcome.settles(gaps, taken, capacity)
     makes_a_rival(work, gaps, taken, capacity, outcome)
     prove every rival: Rival<Thing> {
       if is_rival(rival.held, work.needs, capacity) {
@@ -137,7 +136,6 @@ proof fn makes_a_rival<Thing: Key>(
     prove open_at(picked(gaps, marks, true), job) == open_at(outcome.kept, job)
   }
 
-  prove is_rival(rival.held, work.needs, capacity)
   loads = loads_before(work.start, rival.held, work.needs.size)
   prove every load in loads { (firsts_of(work) + dropped).has(load) } by {
     load_is_counted(work, kept, dropped, rival.held, load)
@@ -159,7 +157,6 @@ proof fn shares_out<Thing: Key>(work: Work<Thing>, gaps: [Gap], marks: [Bool]) {
   picking.loses_nothing(waits_of(work), marks)
   permutation_distinct(kept + dropped, waits_of(work), use => use)
   picks_alike(work, waits_of(work), gaps, marks, true)
-  picks_alike(work, waits_of(work), gaps, marks, false)
 }
 
 proof fn load_is_counted<Thing: Key>(
@@ -181,13 +178,8 @@ proof fn load_is_counted<Thing: Key>(
     if wait.thing == load.thing {
       not (idle_since(work, wait.job, wait.thing) <= load.job <= wait.job)
     }
-  } by {
-    if idle_since(work, wait.job, wait.thing) < load.job <= wait.job {
-      prove is_waiting(work, wait, load.job - 1)
-    }
   }
 
-  prove work.needs[load.job].has(load.thing)
   prove uses_before(work, work.needs.size).has(load)
   prove idle_since(work, load.job, load.thing) < load.job
   prove not kept.has(load)
@@ -282,6 +274,5 @@ proof fn each_costs_a_load<Thing: Key>(
     thing: use.thing,
   })
 
-  prove loads.all_distinct(load => load)
   subset_is_no_larger(loads, loads_before(work.start, rival, work.needs.size))
 }

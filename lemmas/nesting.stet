@@ -59,10 +59,6 @@ pub proof fn with_more_places(
   claim if has_room(gaps, taken, more) { has_room(first.dropped, more_taken, more) }
   claim is_settled([], first.dropped, more_taken, capacity)
 
-  prove every gap in first.dropped { is_blocked(gap, [], more_taken, capacity) } by {
-    prove is_full([], more_taken, capacity, last_full(first.kept, taken, capacity, gap.to), gap.to)
-  }
-
   prove every second: Outcome {
     if second.settles(first.dropped, more_taken, more) {
       drops(gaps, taken, more, second.dropped.size)
@@ -72,7 +68,6 @@ pub proof fn with_more_places(
       is_blocked(gap, first.kept + second.kept, taken, more)
     } by {
       time = last_full(second.kept, more_taken, more, gap.to)
-      prove every other in second.kept { is_blocked(other, first.kept, taken, capacity) }
       is_blocked_by_both(gap, first.kept, second.kept, taken, capacity, more_taken, more, time)
     }
 
@@ -110,8 +105,6 @@ proof fn stays_dropped(
 
     prove open_until(kept, time, gap.to)
       == open_until(second.kept, time, gap.to) + open_until(second.dropped, time, gap.to)
-
-    prove is_full(second.kept, taken, fewer, time, gap.to)
   }
 }
 
@@ -135,11 +128,14 @@ proof fn is_blocked_by_both(
   full = last_full(kept, taken, capacity, gap.to)
   if full < time {
     settled.blocked_gaps_meet(added, kept, taken, capacity, time, gap.to)
+
+    // The added gaps that fill `time` are all open at the earlier time too.
     prove is_full(kept + added, taken, more, full, gap.to)
   } else {
     prove open_at(kept, time) + open_until(kept, full, gap.to)
       <= open_until(kept, time, gap.to) + open_at(kept, full)
 
+    // A kept gap that ended too late would be open at `full`, where there's no room for it.
     prove is_full(kept + added, taken, more, time, gap.to)
   }
 }

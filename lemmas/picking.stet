@@ -54,7 +54,6 @@ pub proof fn marks_share_out<T: Exact>(items: [T], part: [T], rest: [T]) {
     picked(items, marks, true).count_of(x) == part.count_of(x)
       and picked(items, marks, false).count_of(x) == rest.count_of(x)
   } by {
-    permutation_count_of(part + rest, items, x)
     marks_enough(items, part, items.size, x)
   }
 }

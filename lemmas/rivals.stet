@@ -4,9 +4,9 @@
 
 import ../athand { Change, Step }
 import ../rules {
-  Rival, changes_in, held_after, is_enough, is_rival, is_within, is_workable, loads_in, rival_loads,
+  Rival, changes_in, held_after, is_enough, is_within, is_workable, loads_in, rival_loads,
 }
-import ./counting { count_within, subset_is_no_larger }
+import ./counting { count_within }
 import ./replaying { stays_within }
 
 pub proof fn include_every_plan<Thing: Key>(start: [Thing?], needs: [List<Thing>], capacity: Size) {
@@ -32,11 +32,9 @@ pub proof fn include_plan<Thing: Key>(
   prove every job in 0..steps.size {
     every thing in needs[job] { rival.held[job].has(thing) }
   } by {
-    prove steps == steps[..job + 1] + steps[job + 1..]
     stays_within(start, changes_in(steps[..job + 1]), changes_in(steps[job + 1..]), capacity)
   }
 
-  prove is_rival(rival.held, needs, capacity)
   is_charged_no_more(start, steps, capacity)
 }
 
@@ -45,18 +43,6 @@ pub proof fn ignore_empty_places<Thing: Key>(start: [Thing?], longer: [Thing?]) 
   require start.is_prefix_of(longer), is_within(longer, start.size)
   claim every rival: Rival<Thing> {
     rival_loads(start, rival.held) == rival_loads(longer, rival.held)
-  } by {
-    is_charged_alike(start, longer, rival.held)
-  }
-}
-
-proof fn is_charged_alike<Thing: Key>(start: [Thing?], longer: [Thing?], rival: [List<Thing>]) {
-  require start.is_prefix_of(longer), is_within(longer, start.size)
-  claim rival_loads(start, rival) == rival_loads(longer, rival)
-
-  if rival.size > 0 {
-    is_charged_alike(start, longer, rival[..rival.size - 1])
-    count_same(rival[0], x => not start.has(x), x => not longer.has(x))
   }
 }
 
@@ -102,7 +88,6 @@ proof fn is_charged_no_more<Thing: Key>(start: [Thing?], steps: [Step<Thing>], c
   if steps.last() is some(last) {
     earlier = steps[..steps.size - 1]
     is_charged_no_more(start, earlier, capacity)
-    prove changes_in(steps) == changes_in(earlier) + last.changes
 
     before = things_held(start, changes_in(earlier), capacity)
     after = things_held(start, changes_in(steps), capacity)
@@ -114,7 +99,6 @@ proof fn is_charged_no_more<Thing: Key>(start: [Thing?], steps: [Step<Thing>], c
       was_there_or_loaded(start, changes_in(earlier), last.changes, place)
     }
 
-    prove every x in after { before.has(x) or loaded.has(x) }
     if earlier.is_empty() {
       count_within(after, x => not start.has(x), loaded, _ => true)
     } else {

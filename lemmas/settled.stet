@@ -62,10 +62,6 @@ pub proof fn blocked_gaps_start_early(
   require every gap in dropped { is_blocked(gap, kept, taken, capacity) }
   claim every gap in dropped {
     if gap.to <= horizon { gap.from <= last_full(kept, taken, capacity, horizon) }
-  } by {
-    time = last_full(kept, taken, capacity, gap.to)
-    prove open_until(kept, time, gap.to) <= open_until(kept, time, horizon)
-    prove is_full(kept, taken, capacity, time, horizon)
   }
 }
 
@@ -111,10 +107,6 @@ pub proof fn at_the_ends(gaps: [Gap], taken: [Int], low: Size, high: Size) {
   } by {
     prove Outcome { kept: gaps, dropped: [] }.settles(gaps, taken, places)
   }
-
-  prove Outcome { kept: [], dropped: gaps }.settles(gaps, taken, low)
-
-  if gaps.first() is some(gap) { prove open_at(gaps, last_full([], taken, low, gap.to)) > 0 }
 }
 
 // If there's no room now for the gap that ends last, dropping it leaves it blocked, along with
@@ -137,8 +129,6 @@ pub proof fn dropping_the_last(
   } by {
     if gap.to >= last.to { prove is_full(after, taken, capacity, now, gap.to) }
   }
-
-  prove is_full(after, taken, capacity, now, last.to)
 }
 
 // No other choice of gaps that there's room for keeps more of those that end by the horizon. Those
@@ -162,6 +152,8 @@ pub proof fn keeps_the_most(
   prove starting_after(best.dropped, full, horizon) == 0
   prove starting_after(other.kept, full, horizon) <= starting_after(gaps, full, horizon)
   prove starting_after(best.kept, full, horizon) == starting_after(gaps, full, horizon)
+
+  // Each side's gaps end by the full time, are open then, or start after it.
   three_kinds(best.kept, full, horizon)
   three_kinds(other.kept, full, horizon)
   if full >= 0 {

@@ -2,7 +2,7 @@
 
 import ../core/savings { Gap }
 import ./picking { marks_of, picked }
-import ./settled { Outcome, drops, has_room, is_blocked, is_full, is_settled, open_at, open_until }
+import ./settled { Outcome, drops, has_room, is_blocked, is_settled, open_until }
 
 // Each time goes into slot `new_time[time + 1] - 1` of `merged`, or is left out if that's -1. A
 // slot has the busiest of the times that went into it.
@@ -79,7 +79,6 @@ pub proof fn keeps_it_alike(
 
     found = Outcome { kept: picked(long, marks, true), dropped: picked(long, marks, false) }
     picks_alike(long, new_time, short, marks, true)
-    picks_alike(long, new_time, short, marks, false)
     settles_alike(found.kept, found.dropped, taken, new_time, kept, dropped, merged, capacity)
     picking.loses_nothing(long, marks)
     prove found.settles(long, taken, capacity)
@@ -110,13 +109,6 @@ proof fn settles_alike(
   claim is_settled(kept, dropped, taken, capacity)
     == is_settled(short_kept, short_dropped, merged, capacity)
 
-  prove every time in 0..taken.size {
-    open_at(kept, time) == open_at(short_kept, new_time[time + 1] - 1)
-  } by {
-    as_many_are_open(kept, taken, new_time, short_kept, merged, time, taken.size)
-  }
-
-  prove has_room(kept, taken, capacity) == has_room(short_kept, merged, capacity)
   prove every i, gap in dropped {
     is_blocked(gap, kept, taken, capacity)
       == is_blocked(short_dropped[i], short_kept, merged, capacity)
@@ -141,48 +133,5 @@ proof fn blocks_alike(
 
   prove every time in 0..taken.size {
     open_until(kept, time, gap.to) == open_until(short_kept, new_time[time + 1] - 1, short.to)
-  } by {
-    as_many_are_open(kept, taken, new_time, short_kept, merged, time, gap.to)
-  }
-
-  prove every time in gap.from..gap.to {
-    if is_full(kept, taken, capacity, time, gap.to) {
-      is_blocked(short, short_kept, merged, capacity)
-    }
-  } by {
-    prove is_full(short_kept, merged, capacity, new_time[time + 1] - 1, short.to)
-  }
-
-  prove every slot in short.from..short.to {
-    if is_full(short_kept, merged, capacity, slot, short.to) {
-      is_blocked(gap, kept, taken, capacity)
-    }
-  } by {
-    prove every time, places in taken {
-      if new_time[time + 1] == slot + 1 and places == merged[slot] {
-        gap.from <= time < gap.to and is_full(kept, taken, capacity, time, gap.to)
-      }
-    }
-  }
-}
-
-proof fn as_many_are_open(
-  long: [Gap],
-  taken: [Int],
-  new_time: [Size],
-  short: [Gap],
-  merged: [Int],
-  time: Size,
-  horizon: Size,
-) {
-  require is_merging(taken, new_time, merged), are_moved(long, new_time, short)
-  require time < taken.size, is_cut(new_time, horizon)
-  claim open_at(long, time) == open_at(short, new_time[time + 1] - 1)
-  claim open_until(long, time, horizon)
-    == open_until(short, new_time[time + 1] - 1, new_time[horizon])
-
-  if long.size > 0 {
-    last = long.size - 1
-    as_many_are_open(long[..last], taken, new_time, short[..last], merged, time, horizon)
   }
 }

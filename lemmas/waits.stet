@@ -163,7 +163,6 @@ pub proof fn all_have_room<Thing: Key>(
 
   claim has_room(gaps, taken, things.size)
 
-  prove are_uses(work, waits)
   prove every job, places in taken { places + open_at(gaps, job) <= things.size } by {
     each_takes_a_place(work, waits, gaps, job)
     subset_is_no_larger(held_during(work, waits, job), things)
