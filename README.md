@@ -60,12 +60,22 @@ Each thing takes one place and fits any place, and every load costs the same. Th
 - Everything that a job needs is there when it runs, in the place that its step gives.
 - A plan uses no place beyond the capacity, and each change removes exactly what's in its place.
 - No other way to run the jobs in that order makes fewer loads, even one that loads early or moves things between places for nothing. In particular, no other list of steps that an operator could follow has fewer changes.
+- Each number from `loads_by_extra_places` is the number of loads in the plan that you'd get with that many extra places, so the first is `plan`'s own. The list ends just where more places stop helping.
 - Both calls refuse exactly when a job doesn't fit or something is loaded beyond the capacity. They name the first such place, or if there's none, the first such job and how many things it needs.
-- Work that fits always gets a plan: `plan` ends and doesn't panic, given enough memory and a `needs` that returns.
+- Work that fits always gets an answer: both calls end and don't panic, given enough memory and a `needs` that returns.
 - `load_count` and the layouts agree with the plan's changes.
 
-The proofs are checked for things that are Text, Int or a record of both, with any needs. rules.stet defines the words that the claims use, and lemmas/fewest.stet says why the plan is the best.
+rules.stet defines the words that the claims use, and lemmas/rivals.stet shows that its "other ways to run the jobs" include every plan that could be followed. lemmas/fewest.stet says why the plan is the best, and the top of core/savings.stet has a guide to the proof of the extra places.
+
+## Where the proofs stop
+- Stet proves generic code one type at a time. proved.stet does so for things that are Text, Int or a record of both, with any lists of needs. Other types of thing run the same code.
+- They don't rule out running out of stack in `loads_by_extra_places`. Its one recursion halves the number of things each time, so it's never more than 33 calls deep.
+- They don't say that `load_count`, `layout_during`, `final_layout` or `apply_to` can't panic. `layout_during` checks at run time that the job is in the plan.
 
 ## What's only tested
-- The numbers from `loads_by_extra_places`, which uses a quicker method of its own. They're compared with a search of every possible plan on small inputs, with a plan for each capacity on larger ones, and with plans for three capacities on a million needs.
-- Which of several equally good plans you get, that `needs` is called once for each job and in order, and the wording of the refusals.
+- Which of several equally good plans you get: a thing is loaded only when it's needed, into the lowest empty place or else in place of what's needed furthest ahead.
+- That every extra place in the list saves at least one load.
+- That things which are variants, tuples, lists or optionals get the same answers as numbers do.
+- That both calls ask each job for its needs once, in order.
+- The wording of the refusals.
+- That a million needs can be planned. test/large.stet prints the times, and doesn't check them.

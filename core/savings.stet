@@ -4,6 +4,11 @@
 // or costs a load at the end of it. A gap that's kept with some capacity is kept with every larger
 // one too, so each gap has a least capacity that keeps it. A binary search finds those for all the
 // gaps together, in time proportional to gaps * log(gaps) * log(things).
+//
+// The proof is in lemmas/. settled.stet says when a contest among gaps is rightly decided, and that
+// it then keeps the most. nesting.stet and shortening.stet show that the search may split a contest
+// and merge its times. waits.stet and costs.stet tie the gaps to the jobs, and to the fewest loads.
+// `stet doc core/savings.stet --code` prints this file without its proofs.
 
 import ../lemmas/costs { counts_loads }
 import ../lemmas/nesting { is_taken_with }
