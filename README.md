@@ -60,7 +60,7 @@ Each thing takes one place and fits any place, and every load costs the same. Th
 - Everything that a job needs is there when it runs, in the place that its step gives.
 - A plan uses no place beyond the capacity, and each change removes exactly what's in its place.
 - No other way to run the jobs in that order makes fewer loads, even one that loads early or moves things between places for nothing. In particular, no other list of steps that an operator could follow has fewer changes.
-- Each number from `loads_by_extra_places` is the number of loads in the plan that you'd get with that many extra places, so the first is `plan`'s own. The list ends just where more places stop helping.
+- Each number from `loads_by_extra_places` is the number of loads in the plan that you'd get with that many extra places, so the first is `plan`'s own. Every extra place in the list saves at least one load, and no place after those saves any.
 - Both calls refuse exactly when a job doesn't fit or something is loaded beyond the capacity. They name the first such place, or if there's none, the first such job and how many things it needs.
 - Work that fits always gets an answer: both calls end and don't panic, given enough memory and a `needs` that returns.
 - `load_count` and the layouts agree with the plan's changes.
@@ -74,7 +74,6 @@ rules.stet defines the words that the claims use, and lemmas/rivals.stet shows t
 
 ## What's only tested
 - Which of several equally good plans you get: a thing is loaded only when it's needed, into the lowest empty place or else in place of what's needed furthest ahead.
-- That every extra place in the list saves at least one load.
 - That things which are variants, tuples, lists or optionals get the same answers as numbers do.
 - That both calls ask each job for its needs once, in order.
 - The wording of the refusals.

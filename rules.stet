@@ -189,8 +189,8 @@ pub spec fn is_least<Thing: Key>(
   is_fewest(loads, needs, capacity, start) and is_enough(loads, needs, capacity, start)
 }
 
-// Whether a list has the least loads for 0, 1, 2 and more extra places. Its last item has to hold
-// for any more places too, and has to be the first that's so low.
+// Whether a list has the least loads for 0, 1, 2 and more extra places. Each item has to be lower
+// than the one before, and the last has to hold for any more places too.
 pub spec fn is_table_of_loads<Thing: Key>(
   loads: [Int],
   needs: [List<Thing>],
@@ -198,9 +198,11 @@ pub spec fn is_table_of_loads<Thing: Key>(
   start: [Thing?],
 ) -> Bool {
   last = loads.size - 1
-  last >= 0 and (every extra in 0..last { loads[extra] > loads[last] }) and every places: Size {
-    places < capacity or is_least(loads[min(places - capacity, last)], needs, places, start)
-  }
+  last >= 0
+    and (every extra in 0..last { loads[extra] > loads[extra + 1] })
+    and every places: Size {
+      places < capacity or is_least(loads[min(places - capacity, last)], needs, places, start)
+    }
 }
 
 // Whether an operator could follow these steps, and have every job's needs in place.

@@ -56,6 +56,16 @@ pub fn loads_by_extra_places<Thing: Key + Copy + Owned>(work: Work<Thing>) -> Li
     if so_far > first_loads { loads.push(so_far - saved) }
   }
 
+  prove every extra in 0..loads.size - 1 { loads[extra] > loads[extra + 1] } by {
+    settled.each_place_helps(
+      dropped.gaps,
+      dropped.taken,
+      work.capacity + extra,
+      saved_by_place[extra..].sum(),
+      saved_by_place[extra + 1..].sum(),
+    )
+  }
+
   prove every places: Size {
     if places >= work.capacity {
       is_least(loads[min(places - work.capacity, loads.size - 1)], work.needs, places, work.start)

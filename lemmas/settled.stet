@@ -137,7 +137,7 @@ pub proof fn dropping_the_last(
 pub proof fn keeps_the_most(
   gaps: [Gap],
   taken: [Int],
-  capacity: Size,
+  capacity: Int,
   best: Outcome,
   other: Outcome,
   horizon: Size,
@@ -160,6 +160,41 @@ pub proof fn keeps_the_most(
     keeps_the_most(gaps, taken, capacity, best, other, full)
     prove open_until(other.kept, full, horizon) <= open_at(other.kept, full)
   }
+}
+
+// While any gap is dropped, one more place saves a load, since it makes room for any one of them.
+pub proof fn each_place_helps(gaps: [Gap], taken: [Int], capacity: Size, count: Int, next: Int) {
+  require every gap in gaps { gap.to <= taken.size }
+  require drops(gaps, taken, capacity, count), drops(gaps, taken, capacity + 1, next), count > 0
+  claim next < count
+
+  prove every before: Outcome {
+    every after: Outcome {
+      if before.settles(gaps, taken, capacity) and after.settles(gaps, taken, capacity + 1) {
+        before.dropped.is_empty() or after.dropped.size < before.dropped.size
+      }
+    }
+  } by {
+    if not before.dropped.is_empty() { keeps_one_more(gaps, taken, capacity, before, after) }
+  }
+}
+
+proof fn keeps_one_more(
+  gaps: [Gap],
+  taken: [Int],
+  capacity: Size,
+  before: Outcome,
+  after: Outcome,
+) {
+  require every gap in gaps { gap.to <= taken.size }
+  require before.settles(gaps, taken, capacity), after.settles(gaps, taken, capacity + 1)
+  require not before.dropped.is_empty()
+  claim after.dropped.size < before.dropped.size
+
+  other = Outcome { kept: before.kept + before.dropped[..1], dropped: before.dropped[1..] }
+  prove other.kept + other.dropped == before.kept + before.dropped
+  keeps_the_most(gaps, taken, capacity + 1, after, other, taken.size)
+  prove other.kept.count(gap => gap.to <= taken.size) == other.kept.size
 }
 
 spec fn starting_after(gaps: [Gap], time: Int, horizon: Int) -> Int {
