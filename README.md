@@ -59,6 +59,7 @@ Each thing takes one place and fits any place, and every load costs the same. Th
 ## What's proved
 - Everything that a job needs is there when it runs, in the place that its step gives.
 - A plan uses no place beyond the capacity, and each change removes exactly what's in its place.
+- A thing is only loaded before a job that needs it, and nothing is removed while a place is empty. What's removed is needed no sooner than anything that stays, unless another place holds it too.
 - No other way to run the jobs in that order makes fewer loads, even one that loads early or moves things between places for nothing. In particular, no other list of steps that an operator could follow has fewer changes.
 - Each number from `loads_by_extra_places` is the number of loads in the plan that you'd get with that many extra places, so the first is `plan`'s own. Every extra place in the list saves at least one load, and no place after those saves any.
 - Both calls refuse exactly when a job doesn't fit or something is loaded beyond the capacity. They name the first such place, or if there's none, the first such job and how many things it needs.
@@ -73,7 +74,7 @@ rules.stet defines the words that the claims use, and lemmas/rivals.stet shows t
 - They don't say that `load_count`, `layout_during`, `final_layout` or `apply_to` can't panic. `layout_during` checks at run time that the job is in the plan.
 
 ## What's only tested
-- Which of several equally good plans you get: a thing is loaded only when it's needed, into the lowest empty place or else in place of what's needed furthest ahead.
+- How ties are broken: the lowest empty place is filled first, the lowest of the things that are needed equally far ahead goes first, and jobs use the first of two copies.
 - That things which are variants, tuples, lists or optionals get the same answers as numbers do.
 - That both calls ask each job for its needs once, in order.
 - The wording of the refusals.

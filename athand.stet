@@ -13,8 +13,8 @@ import ./core/work { Work }
 import ./lemmas/replaying
 import ./lemmas/rivals
 import ./rules {
-  all_fits, can_be_made, changes_in, is_fewest, is_layout_after, is_table_of_loads, is_the_reason,
-  is_workable, loads_in, serves_each_job,
+  all_fits, can_be_made, changes_in, gives_up_the_furthest, is_fewest, is_layout_after,
+  is_table_of_loads, is_the_reason, is_workable, loads_in, serves_each_job,
 }
 
 // Take `remove` out of the place, unless that's none, and then put `load` in.
@@ -74,6 +74,10 @@ pub fn plan<Job, Thing: Key + Copy + Owned>(
         loads_in(result.steps) <= loads_in(other)
       }
     }
+  }
+
+  claim if succeeds {
+    gives_up_the_furthest(result.start, result.steps, wanted, capacity)
   }
 
   claim if succeeds { result.start == loaded[..min(loaded.size, capacity)] }

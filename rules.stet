@@ -129,6 +129,57 @@ pub spec fn serves_each_job<Thing: Key>(
   }
 }
 
+// Whether a change loads one of this job's needs, and only gives up what's needed furthest ahead.
+// `earlier` has the changes that come before it. Nothing is removed while a place is empty.
+// Removing a thing that another place holds too doesn't count as giving it up.
+pub spec fn is_sparing<Thing: Key>(
+  start: [Thing?],
+  earlier: [Change<Thing>],
+  change: Change<Thing>,
+  needs: [List<Thing>],
+  job: Size,
+  capacity: Int,
+) -> Bool {
+  if job >= needs.size or not needs[job].has(change.load) { return false }
+  removed = change.remove else return true
+  has_copy = any place in 0..capacity {
+    place != change.place and held_after(start, earlier, place) == removed
+  }
+
+  every place in 0..capacity {
+    held_after(start, earlier, place) is some(kept)
+      and (has_copy or next_need(needs, job, kept) <= next_need(needs, job, removed))
+  }
+}
+
+// The same, of all the changes before one job.
+pub spec fn are_sparing<Thing: Key>(
+  start: [Thing?],
+  earlier: [Change<Thing>],
+  changes: [Change<Thing>],
+  needs: [List<Thing>],
+  job: Size,
+  capacity: Int,
+) -> Bool {
+  last = changes.last() else return true
+  others = changes[..changes.size - 1]
+  is_sparing(start, earlier + others, last, needs, job, capacity)
+    and are_sparing(start, earlier, others, needs, job, capacity)
+}
+
+// The same, of a whole plan.
+pub spec fn gives_up_the_furthest<Thing: Key>(
+  start: [Thing?],
+  steps: [Step<Thing>],
+  needs: [List<Thing>],
+  capacity: Int,
+) -> Bool {
+  last = steps.last() else return true
+  earlier = steps[..steps.size - 1]
+  are_sparing(start, changes_in(earlier), last.changes, needs, earlier.size, capacity)
+    and gives_up_the_furthest(start, earlier, needs, capacity)
+}
+
 pub spec fn loads_in<Thing: Key>(steps: [Step<Thing>]) -> Int { changes_in(steps).size }
 
 // A rival is any other way to run the jobs, given as the things that it holds during each one. It

@@ -6,8 +6,8 @@ import ../lemmas/counting
 import ../lemmas/fewest { is_unbeaten }
 import ../lemmas/swaps { can_go, is_best_swap }
 import ../rules {
-  can_be_made, changes_in, held_in, is_fewest, is_layout_after, loads_in, next_need,
-  serves_each_job,
+  are_sparing, can_be_made, changes_in, gives_up_the_furthest, held_after, held_in, is_fewest,
+  is_layout_after, is_sparing, loads_in, next_need, serves_each_job,
 }
 import ./lookahead { Lookahead, are_next_needs }
 import ./ranking { Ranking }
@@ -30,6 +30,7 @@ pub fn run<Thing: Key + Copy + Owned>(work: Work<Thing>) -> List<Step<Thing>> {
   claim serves_each_job(work.start, result, work.needs)
   claim can_be_made(work.start, changes_in(result), work.capacity)
   claim is_fewest(loads_in(result), work.needs, work.capacity, work.start)
+  claim gives_up_the_furthest(work.start, result, work.needs, work.capacity)
   claim never panics
   claim terminates
 
@@ -40,6 +41,7 @@ pub fn run<Thing: Key + Copy + Owned>(work: Work<Thing>) -> List<Step<Thing>> {
     invariant machine.is_at(work, job) and machine.follows(work.start, changes_in(steps))
     invariant serves_each_job(work.start, steps, work.needs[..job])
     invariant is_unbeaten(work, job, machine.place_of, loads_in(steps))
+    invariant gives_up_the_furthest(work.start, steps, work.needs, work.capacity)
 
     var changes = List<Change<Thing>>()
     for at, thing in things {
@@ -49,6 +51,7 @@ pub fn run<Thing: Key + Copy + Owned>(work: Work<Thing>) -> List<Step<Thing>> {
       invariant machine.follows(work.start, changes_in(steps) + changes)
       invariant every i in 0..at { machine.place_of.has(things[i]) }
       invariant is_unbeaten(work, job, machine.place_of, loads)
+      invariant are_sparing(work.start, changes_in(steps), changes, work.needs, job, work.capacity)
 
       if machine.place_of.has(thing) { continue }
       spec before = machine.place_of
@@ -102,6 +105,7 @@ fn Machine.load<Thing: Key + Copy + Owned>(
   proved require work.needs[job].has(thing) and not @place_of.has(thing)
   claim @is_at(work, job) and is_best_swap(work, job, old @place_of, @place_of, result)
   claim result.place < @capacity and result.remove == held_in(old @layout, result.place)
+  claim is_sparing(old @layout, [], result, work.needs, job, work.capacity)
   claim result.load == thing and held_in(@layout, result.place) == thing
   claim every other: Size {
     other == result.place or held_in(@layout, other) == held_in(old @layout, other)
@@ -118,6 +122,10 @@ fn Machine.load<Thing: Key + Copy + Owned>(
   place = @choose_place()
   proof if held_in(@layout, place) is some(held) and @place_of.get(held) == place {
     furthest_can_go(self, work, job, held)
+  }
+
+  proof if held_in(@layout, place) is some(held) {
+    furthest_is_sparing(self, work, job, Change { place, remove: held, load: thing })
   }
 
   if place == @layout.size {
@@ -180,7 +188,14 @@ spec fn Machine.follows(self, start: [Thing?], changes: [Change<Thing>]) -> Bool
 }
 
 spec fn Machine.is_at(self, work: Work<Thing>, job: Size) -> Bool {
-  @capacity == work.capacity and is_ranked(@layout, @place_of, @ranking.due, work.needs, job)
+  @capacity == work.capacity
+    and is_ranked(@layout, @place_of, @ranking.due, work.needs, job)
+    and every held in @layout {
+      // A spare only outlasts the first copy if its thing is never needed again.
+      if held is some(thing) {
+        @place_of.has(thing) or next_need(work.needs, job, thing) == work.needs.size
+      }
+    }
 }
 
 // Whether each filled place is due when its thing is next needed, or never if that's a spare.
@@ -219,5 +234,27 @@ proof fn furthest_can_go<Thing: Key + Copy>(
 
   if next_need(work.needs, job, thing) < work.needs.size {
     pigeonhole(machine.layout, held => held else thing, machine.place_of.keys())
+  }
+}
+
+// A spare is never due, but then its thing either has another place or is never needed again.
+proof fn furthest_is_sparing<Thing: Key + Copy>(
+  machine: Machine<Thing>,
+  work: Work<Thing>,
+  job: Size,
+  change: Change<Thing>,
+) {
+  require machine.is_at(work, job), machine.is_full_and_furthest(change.place)
+  require job < work.needs.size, work.needs[job].has(change.load)
+  require change.remove == held_in(machine.layout, change.place)
+  claim is_sparing(machine.layout, [], change, work.needs, job, work.capacity)
+
+  prove every place in 0..work.capacity {
+    held_after(machine.layout, [], place) is some(kept)
+      and next_need(work.needs, job, kept) <= machine.ranking.due[change.place]
+  }
+
+  if change.remove is some(removed) and machine.place_of.get(removed) is some(first) {
+    prove held_after(machine.layout, [], first) == removed
   }
 }
