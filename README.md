@@ -64,14 +64,14 @@ Each thing takes one place and fits any place, and every load costs the same. Th
 - Each number from `loads_by_extra_places` is the number of loads in the plan that you'd get with that many extra places, so the first is `plan`'s own. Every extra place in the list saves at least one load, and no place after those saves any.
 - Both calls refuse exactly when a job doesn't fit or something is loaded beyond the capacity. They name the first such place, or if there's none, the first such job and how many things it needs.
 - Work that fits always gets an answer: both calls end and don't panic, given enough memory and a `needs` that returns.
-- `load_count` and the layouts agree with the plan's changes.
+- `load_count` and the layouts agree with the plan's changes. Given enough memory, the layout calls don't panic, unless you ask `layout_during` for a job that isn't in the plan.
 
 rules.stet defines the words that the claims use, and lemmas/rivals.stet shows that its "other ways to run the jobs" include every plan that could be followed. lemmas/fewest.stet says why the plan is the best, and the top of core/savings.stet has a guide to the proof of the extra places.
 
 ## Where the proofs stop
 - Stet proves generic code one type at a time. proved.stet does so for things that are Text, Int or a record of both, with any lists of needs. Other types of thing run the same code.
 - They don't rule out running out of stack in `loads_by_extra_places`. Its one recursion halves the number of things each time, so it's never more than 33 calls deep.
-- They don't say that `load_count`, `layout_during`, `final_layout` or `apply_to` can't panic. `layout_during` checks at run time that the job is in the plan.
+- They don't rule out an overflow in `load_count`. That would take more changes than fit in memory.
 
 ## What's only tested
 - How ties are broken: the lowest empty place is filled first, the lowest of the things that are needed equally far ahead goes first, and jobs use the first of two copies.

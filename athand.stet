@@ -124,6 +124,7 @@ pub fn Plan.load_count<Thing: Key>(self) -> Int {
 pub fn Plan.layout_during<Thing: Key + Copy + Owned>(self, job: Size) -> List<Thing?> {
   require job < @steps.size
   claim is_layout_after(result, @start, changes_in(@steps[..job + 1]))
+  claim never panics
 
   replay(@start, @steps[..job + 1])
 }
@@ -131,6 +132,7 @@ pub fn Plan.layout_during<Thing: Key + Copy + Owned>(self, job: Size) -> List<Th
 // Returns what's left in each place after the last job, which can be the next plan's `loaded`.
 pub fn Plan.final_layout<Thing: Key + Copy + Owned>(self) -> List<Thing?> {
   claim is_layout_after(result, @start, changes_in(@steps))
+  claim never panics
 
   replay(@start, @steps)
 }
@@ -138,6 +140,7 @@ pub fn Plan.final_layout<Thing: Key + Copy + Owned>(self) -> List<Thing?> {
 // Makes this step's changes to a layout, and lengthens it if they use a place past its end.
 pub fn Step.apply_to<Thing: Key + Copy + Owned>(self, edit layout: List<Thing?>) {
   claim is_layout_after(layout, old layout, @changes)
+  claim never panics
 
   for change in @changes {
     layout.grow_to(change.place + 1, none)
