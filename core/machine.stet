@@ -38,6 +38,7 @@ pub fn run<Thing: Key + Copy + Owned>(work: Work<Thing>) -> List<Step<Thing>> {
   var machine = Machine.new(work, ahead.first), steps = List<Step<Thing>>()
   proof fewest.at_start(work, machine.place_of)
   for job, things in work.needs {
+    // The machine shows where the steps so far lead, and those keep each of the claims above.
     invariant machine.is_at(work, job) and machine.follows(work.start, changes_in(steps))
     invariant serves_each_job(work.start, steps, work.needs[..job])
     invariant is_unbeaten(work, job, machine.place_of, loads_in(steps))
@@ -47,6 +48,7 @@ pub fn run<Thing: Key + Copy + Owned>(work: Work<Thing>) -> List<Step<Thing>> {
     for at, thing in things {
       spec loads = loads_in(steps) + changes.size
 
+      // The same holds partway through a job, and the needs that it has loaded stay loaded.
       invariant machine.is_at(work, job)
       invariant machine.follows(work.start, changes_in(steps) + changes)
       invariant every i in 0..at { machine.place_of.has(things[i]) }
@@ -248,11 +250,6 @@ proof fn furthest_is_sparing<Thing: Key + Copy>(
   require job < work.needs.size, work.needs[job].has(change.load)
   require change.remove == held_in(machine.layout, change.place)
   claim is_sparing(machine.layout, [], change, work.needs, job, work.capacity)
-
-  prove every place in 0..work.capacity {
-    held_after(machine.layout, [], place) is some(kept)
-      and next_need(work.needs, job, kept) <= machine.ranking.due[change.place]
-  }
 
   if change.remove is some(removed) and machine.place_of.get(removed) is some(first) {
     prove held_after(machine.layout, [], first) == removed

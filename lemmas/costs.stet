@@ -182,7 +182,6 @@ proof fn load_is_counted<Thing: Key>(
 
   prove uses_before(work, work.needs.size).has(load)
   prove idle_since(work, load.job, load.thing) < load.job
-  prove not kept.has(load)
 }
 
 // The job for which a rival loaded a thing that it holds during this one, or -1 if it never had to.

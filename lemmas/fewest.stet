@@ -230,7 +230,6 @@ proof fn one_more_is_useful<Thing: Key>(
 
   things = all_things(work.needs).keys()
   prove things.count(x => x == gained) >= 1
-  count_within(things, x => lost == x, [lost else gained], x => lost == x)
   prove useful(work, job, horizon, held) + things.count(x => x == gained)
     <= useful(work, job, horizon, more) + things.count(x => lost == x)
 }

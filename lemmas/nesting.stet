@@ -132,9 +132,6 @@ proof fn is_blocked_by_both(
     // The added gaps that fill `time` are all open at the earlier time too.
     prove is_full(kept + added, taken, more, full, gap.to)
   } else {
-    prove open_at(kept, time) + open_until(kept, full, gap.to)
-      <= open_until(kept, time, gap.to) + open_at(kept, full)
-
     // A kept gap that ended too late would be open at `full`, where there's no room for it.
     prove is_full(kept + added, taken, more, time, gap.to)
   }

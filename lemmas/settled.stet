@@ -192,7 +192,6 @@ proof fn keeps_one_more(
   claim after.dropped.size < before.dropped.size
 
   other = Outcome { kept: before.kept + before.dropped[..1], dropped: before.dropped[1..] }
-  prove other.kept + other.dropped == before.kept + before.dropped
   keeps_the_most(gaps, taken, capacity + 1, after, other, taken.size)
   prove other.kept.count(gap => gap.to <= taken.size) == other.kept.size
 }
