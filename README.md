@@ -38,7 +38,7 @@ before daisy: place 0, red -> white
 The last line says that this takes three loads, that one more place would make it two, and that no more would help. demo/main.stet is a longer example.
 
 ## The calls
-Jobs can be of any type, and things of any type that can be a Map's key and owns its data (Text, and not Str). Jobs and places are numbered from 0. A *layout* is a list of what's in each place, with `none` for an empty one. Places past the end of the list are empty too. Declare one with its type, as the example does, or make one from a plain list with `things.map(thing => some(thing))`.
+Jobs can be of any type, and things of any type that can be a Map's key and owns its data (Text, and not Str). `needs` can't fail, so look up anything that might before you call. Jobs and places are numbered from 0, in a refusal's sentence too. A *layout* is a list of what's in each place, with `none` for an empty one. Places past the end of the list are empty too. Declare one with its type, as the example does, or make one from a plain list with `things.map(thing => some(thing))`.
 
 | Call | What it gives |
 |-|-|
@@ -54,7 +54,7 @@ Jobs can be of any type, and things of any type that can be a Map's key and owns
 - `:too_big(job, needed, capacity)` has the position of the first job that needs more different things than fit.
 - `:no_such_place(place, capacity)` means that `loaded` has a thing beyond the capacity.
 
-Each thing takes one place and fits any place, and every load costs the same. The jobs are never reordered. A million needs take about half a second to plan, and up to a second and a half for the extra places.
+Each thing takes one place and fits any place, and every load costs the same. The jobs are never reordered. A million needs take about half a second to plan, and up to about two seconds for the extra places.
 
 ## What's proved
 - Everything that a job needs is there when it runs, in the place that its step gives.
@@ -69,7 +69,7 @@ Each thing takes one place and fits any place, and every load costs the same. Th
 rules.stet defines the words that the claims use, and lemmas/rivals.stet shows that its "other ways to run the jobs" include every plan that could be followed. lemmas/fewest.stet says why the plan is the best, and the top of core/savings.stet has a guide to the proof of the extra places.
 
 ## Where the proofs stop
-- Stet proves generic code one type at a time. proved.stet does so for things that are Text, Int or a record of both, with any lists of needs. Other types of thing run the same code.
+- Stet proves generic code one type at a time. proved.stet does so for things that are Text, Int or a record of both, with any lists of needs. Other types of thing run the same code. A `needs` that has effects, such as counting its calls, is only tested.
 - They don't rule out running out of stack in `loads_by_extra_places`. Its one recursion halves the number of things each time, so it's never more than 33 calls deep.
 - They don't rule out an overflow in `load_count`. That would take more changes than fit in memory.
 
