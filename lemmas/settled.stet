@@ -164,7 +164,6 @@ pub proof fn keeps_the_most(
 
 // While any gap is dropped, one more place saves a load, since it makes room for any one of them.
 pub proof fn each_place_helps(gaps: [Gap], taken: [Int], capacity: Size, count: Int, next: Int) {
-  require every gap in gaps { gap.to <= taken.size }
   require drops(gaps, taken, capacity, count), drops(gaps, taken, capacity + 1, next), count > 0
   claim next < count
 
@@ -186,14 +185,14 @@ proof fn keeps_one_more(
   before: Outcome,
   after: Outcome,
 ) {
-  require every gap in gaps { gap.to <= taken.size }
   require before.settles(gaps, taken, capacity), after.settles(gaps, taken, capacity + 1)
   require not before.dropped.is_empty()
   claim after.dropped.size < before.dropped.size
 
+  horizon: Size = 1 << 56  // This is the largest Size, so every gap ends by then.
   other = Outcome { kept: before.kept + before.dropped[..1], dropped: before.dropped[1..] }
-  keeps_the_most(gaps, taken, capacity + 1, after, other, taken.size)
-  prove other.kept.count(gap => gap.to <= taken.size) == other.kept.size
+  keeps_the_most(gaps, taken, capacity + 1, after, other, horizon)
+  prove other.kept.count(gap => gap.to <= horizon) == other.kept.size
 }
 
 spec fn starting_after(gaps: [Gap], time: Int, horizon: Int) -> Int {
