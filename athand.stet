@@ -7,7 +7,9 @@
 
 pub module
 
+import ./core/conditions { Conditions }
 import ./core/machine
+import ./core/ordering
 import ./core/savings
 import ./core/work { Work }
 import ./lemmas/replaying
@@ -41,6 +43,29 @@ Refusal is Shown {
       }
       :no_such_place(place, capacity) => {
         "something is loaded in place {place}, but the capacity is {capacity}"
+      }
+    }
+  }
+}
+
+// Job `first` has to run at some time before job `then`.
+pub data Before { first: Int, then: Int }
+
+// `order` has the jobs' positions in the caller's list, in running order, and `plan` has its steps
+// in that order too. `listed_loads` is what the list takes as it stands, whatever the conditions.
+pub data Schedule<Thing> { order: List<Size>, plan: Plan<Thing>, listed_loads: Int }
+
+// Why no order keeps the conditions. In a `circle`, each job has to run before the next, and the
+// last before the first, which is the lowest.
+pub type Conflict = no_such_job(job: Int) | circle(jobs: List<Size>)
+
+Conflict is Shown {
+  fn text(self) -> Text {
+    match self {
+      :no_such_job(job) => "a condition names job {job}, but there's no such job"
+      :circle(jobs) => {
+        round = (jobs + jobs.first_items(1)).map(job => "job {job}")
+        "the befores go round in a circle: {round.join(" before ")}"
       }
     }
   }
@@ -111,6 +136,20 @@ pub fn loads_by_extra_places<Job, Thing: Key + Copy + Owned>(
   claim terminates
 
   savings.loads_by_extra_places(Work.new(jobs.map(needs), capacity, loaded))
+}
+
+// Chooses an order for the jobs that keeps the conditions and takes few loads, and plans it.
+// Conditions name jobs by their positions in `jobs`. `needs` is called once for each job, in the
+// order that they're listed.
+pub fn schedule<Job, Thing: Key + Copy + Owned>(
+  jobs: [Job],
+  needs: fn(Job) -> List<Thing>,
+  capacity: Size,
+  loaded: [Thing?] = [],
+  befores: [Before] = [],
+) -> Schedule<Thing> fails Refusal | Conflict {
+  checked = Work.new(jobs.map(needs), capacity, loaded)
+  ordering.choose(checked, Conditions.new(jobs.size, befores))
 }
 
 pub fn Plan.load_count<Thing: Key>(self) -> Int {

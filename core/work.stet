@@ -39,3 +39,8 @@ pub fn Work.new<Thing: Key + Copy + Owned>(
 
   Work { needs, capacity, start: loaded.first_items(capacity) }
 }
+
+// The same work, with the jobs listed in another order.
+pub fn Work.reordered<Thing: Key + Copy + Owned>(self, order: [Size]) -> Work<Thing> {
+  Work { needs: order.map(job => @needs[job]), capacity: @capacity, start: @start }
+}

@@ -1,0 +1,98 @@
+// Examples of choosing an order. A job is a word, and it needs each of its letters.
+import athand { Before, Conflict, Refusal, Schedule }
+
+fn schedule(
+  jobs: Str,
+  capacity: Size,
+  loaded: Str = "",
+  befores: [(Int, Int)] = [],
+) -> Schedule<Char> {
+  athand.schedule(
+    jobs.words().list(),
+    job => job.char_list(),
+    capacity,
+    loaded.char_list().map(thing => some(thing)),
+    befores.map(((first, then)) => Before { first, then }),
+  )
+}
+
+// The order, its loads, and the loads as listed.
+fn outcome(chosen: Schedule<Char>) -> (List<Size>, Int, Int) {
+  (chosen.order, chosen.plan.load_count(), chosen.listed_loads)
+}
+
+test "befores can leave only one order" {
+  expect outcome(schedule("ab cd ab cd", 2, befores: [(0, 1), (1, 2), (2, 3)]))
+    == ([0, 1, 2, 3], 8, 8)
+
+  expect outcome(schedule("a b a", 1, befores: [(2, 0), (0, 1), (2, 0)])) == ([2, 0, 1], 2, 3)
+}
+
+test "no jobs give an empty order" { expect outcome(schedule("", 2)) == ([], 0, 0) }
+
+test "a long list of equal jobs stays as it is, unless the befores turn it round" {
+  jobs = "a ".repeat(1_000)
+  expect outcome(schedule(jobs, 1)) == (List.filled_by(1_000, job => Size(job)), 1, 1)
+
+  befores = List.filled_by(999, job => (job + 1, Int(job)))
+  expect outcome(schedule(jobs, 1, befores: befores))
+    == (List.filled_by(1_000, job => Size(999 - job)), 1, 1)
+}
+
+test "a circle is given from its lowest job on, in the order that the befores ask for" {
+  expect schedule("a b c", 1, befores: [(0, 1), (2, 1), (1, 2)]) fails Conflict.circle([1, 2])
+  expect schedule("a b c", 1, befores: [(1, 1)]) fails Conflict.circle([1])
+  expect schedule("a b c d", 1, befores: [(2, 0), (3, 2), (2, 1), (1, 3)]) fails Conflict.circle([
+    1, 3, 2,
+  ])
+}
+
+test "the first job that isn't in the list is named, even if there's a circle" {
+  expect schedule("a b c", 1, befores: [(1, 1), (0, 3)]) fails Conflict.no_such_job(3)
+  expect schedule("a b c", 1, befores: [(9, -1), (4, 0)]) fails Conflict.no_such_job(9)
+  expect schedule("a b c", 1, befores: [(0, -1)]) fails Conflict.no_such_job(-1)
+}
+
+test "a plan's refusals come before any conflict" {
+  expect schedule("a b cd", 1, befores: [(2, 0), (0, 7)]) fails Refusal.too_big(
+    job: 2,
+    needed: 2,
+    capacity: 1,
+  )
+
+  expect schedule("a b cd", 1, "ab", [(0, 7)]) fails Refusal.no_such_place(place: 1, capacity: 1)
+}
+
+fn sentence(jobs: Str, befores: [(Int, Int)]) -> Text {
+  _ = schedule(jobs, 1, befores: befores) catch refusal { return "{refusal}" }
+  "accepted"
+}
+
+test "each refusal prints as a sentence" {
+  expect sentence("ab", []) == "job 0 needs 2 places, but the capacity is 1"
+  expect sentence("a", [(0, 3)]) == "a condition names job 3, but there's no such job"
+  expect sentence("a", [(0, 0)]) == "the befores go round in a circle: job 0 before job 0"
+  expect sentence("a b", [(1, 0), (0, 1)])
+    == "the befores go round in a circle: job 0 before job 1 before job 0"
+}
+
+fn ask(edit asked: List<Int>, job: Int) -> List<Int> {
+  asked.push(job)
+  [job]
+}
+
+test "each job is asked for its needs once, as listed, even if the order changes or is refused" {
+  var asked = List<Int>()
+  backward = [Before { first: 2, then: 1 }, Before { first: 1, then: 0 }]
+  expect athand.schedule([7, 5, 6], job => ask(edit asked, job), 1, befores: backward).order
+    == [2, 1, 0]
+
+  expect athand.schedule(
+    [9, 8],
+    job => ask(edit asked, job),
+    1,
+    befores: backward,
+  ) fails Conflict.no_such_job(2)
+
+  expect asked == [7, 5, 6, 9, 8]
+}
