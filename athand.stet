@@ -51,13 +51,20 @@ Refusal is Shown {
 // Job `first` has to run at some time before job `then`.
 pub data Before { first: Int, then: Int }
 
+// The job has to be among the first `within` to run.
+pub data Rush { job: Int, within: Int }
+
 // `order` has the jobs' positions in the caller's list, in running order, and `plan` has its steps
 // in that order too. `listed_loads` is what the list takes as it stands, whatever the conditions.
 pub data Schedule<Thing> { order: List<Size>, plan: Plan<Thing>, listed_loads: Int }
 
 // Why no order keeps the conditions. In a `circle`, each job has to run before the next, and the
-// last before the first, which is the lowest.
-pub type Conflict = no_such_job(job: Int) | circle(jobs: List<Size>)
+// last before the first, which is the lowest. `too_many_due` has the smallest number of turns
+// within which too many jobs are due, and all of those jobs, lowest first.
+pub type Conflict =
+  | no_such_job(job: Int)
+  | circle(jobs: List<Size>)
+  | too_many_due(within: Size, jobs: List<Size>)
 
 Conflict is Shown {
   fn text(self) -> Text {
@@ -66,6 +73,10 @@ Conflict is Shown {
       :circle(jobs) => {
         round = (jobs + jobs.first_items(1)).map(job => "job {job}")
         "the befores go round in a circle: {round.join(" before ")}"
+      }
+      :too_many_due(within, jobs) => {
+        due = jobs.map(job => "job {job}")
+        "too many jobs are due within the first {within}: {due.join(", ")}"
       }
     }
   }
@@ -147,9 +158,10 @@ pub fn schedule<Job, Thing: Key + Copy + Owned>(
   capacity: Size,
   loaded: [Thing?] = [],
   befores: [Before] = [],
+  rushes: [Rush] = [],
 ) -> Schedule<Thing> fails Refusal | Conflict {
   checked = Work.new(jobs.map(needs), capacity, loaded)
-  ordering.choose(checked, Conditions.new(jobs.size, befores))
+  ordering.choose(checked, Conditions.new(jobs.size, befores, rushes))
 }
 
 pub fn Plan.load_count<Thing: Key>(self) -> Int {

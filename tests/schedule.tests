@@ -1,11 +1,12 @@
 // Examples of choosing an order. A job is a word, and it needs each of its letters.
-import athand { Before, Conflict, Refusal, Schedule }
+import athand { Before, Conflict, Refusal, Rush, Schedule }
 
 fn schedule(
   jobs: Str,
   capacity: Size,
   loaded: Str = "",
   befores: [(Int, Int)] = [],
+  rushes: [(Int, Int)] = [],
 ) -> Schedule<Char> {
   athand.schedule(
     jobs.words().list(),
@@ -13,6 +14,7 @@ fn schedule(
     capacity,
     loaded.char_list().map(thing => some(thing)),
     befores.map(((first, then)) => Before { first, then }),
+    rushes.map(((job, within)) => Rush { job, within }),
   )
 }
 
@@ -53,6 +55,39 @@ test "the first job that isn't in the list is named, even if there's a circle" {
   expect schedule("a b c", 1, befores: [(0, -1)]) fails Conflict.no_such_job(-1)
 }
 
+test "rushes are looked through after the befores, even those that ask nothing" {
+  expect schedule("a b", 1, "", [(0, 5)], [(4, 1)]) fails Conflict.no_such_job(5)
+  expect schedule("a b", 1, "", [(0, 0)], [(0, 0), (4, 9), (3, 1)]) fails Conflict.no_such_job(4)
+}
+
+test "a circle comes before a rush that can't be met" {
+  expect schedule("a b", 1, "", [(1, 1)], [(0, 0)]) fails Conflict.circle([1])
+}
+
+test "a rush brings forward the jobs that have to run before it" {
+  expect schedule("a b c d", 1, "", [(3, 2), (2, 1)], [(1, 3)]).order == [3, 2, 1, 0]
+}
+
+test "a rush as long as the list asks nothing, and the shortest of a job's rushes counts" {
+  expect schedule("a b", 1, rushes: [(1, 2), (0, Int.max_value())]).order == [0, 1]
+  expect schedule("a b", 1, rushes: [(1, 2), (1, 1), (1, 5)]).order == [1, 0]
+}
+
+test "rushes that can't be met give the first point at which too many jobs are due" {
+  expect schedule("a b c d", 1, "", [(0, 3), (1, 3)], [(2, 2), (3, 3)]) fails Conflict.too_many_due(
+    3,
+    [0, 1, 2, 3],
+  )
+
+  expect schedule("a b c d", 1, "", [(3, 1)], [(0, 2), (2, 2), (1, 1)]) fails Conflict.too_many_due(
+    1,
+    [1, 3],
+  )
+
+  expect schedule("a b c", 1, "", [(2, 1)], [(1, 0)]) fails Conflict.too_many_due(0, [1, 2])
+  expect schedule("a b", 1, rushes: [(1, Int.min_value())]) fails Conflict.too_many_due(0, [1])
+}
+
 test "a plan's refusals come before any conflict" {
   expect schedule("a b cd", 1, befores: [(2, 0), (0, 7)]) fails Refusal.too_big(
     job: 2,
@@ -63,8 +98,8 @@ test "a plan's refusals come before any conflict" {
   expect schedule("a b cd", 1, "ab", [(0, 7)]) fails Refusal.no_such_place(place: 1, capacity: 1)
 }
 
-fn sentence(jobs: Str, befores: [(Int, Int)]) -> Text {
-  _ = schedule(jobs, 1, befores: befores) catch refusal { return "{refusal}" }
+fn sentence(jobs: Str, befores: [(Int, Int)], rushes: [(Int, Int)] = []) -> Text {
+  _ = schedule(jobs, 1, "", befores, rushes) catch refusal { return "{refusal}" }
   "accepted"
 }
 
@@ -74,6 +109,9 @@ test "each refusal prints as a sentence" {
   expect sentence("a", [(0, 0)]) == "the befores go round in a circle: job 0 before job 0"
   expect sentence("a b", [(1, 0), (0, 1)])
     == "the befores go round in a circle: job 0 before job 1 before job 0"
+
+  expect sentence("a b", [(1, 0)], [(0, 1)])
+    == "too many jobs are due within the first 1: job 0, job 1"
 }
 
 fn ask(edit asked: List<Int>, job: Int) -> List<Int> {
