@@ -1,23 +1,59 @@
-// Chooses the order of the jobs.
+// Chooses the order of the jobs. The searches only propose orders. One is taken if it keeps the
+// conditions, and the planner itself finds that it saves a load.
 
 import ../athand { Plan, Schedule }
 import ./conditions { Conditions }
 import ./machine
+import ./numbered { Numbered }
+import ./search
+import ./stretch { Stretch }
 import ./work { Work }
 
 pub fn choose<Thing: Key + Copy + Owned>(
   work: Work<Thing>,
   conditions: Conditions,
 ) -> Schedule<Thing> {
-  listed = List.filled_by(work.needs.size, job => Size(job))
+  job_count = work.needs.size
   as_listed = plan_of(work)
   listed_loads = as_listed.load_count()
-  if conditions.allow(listed) {
-    return Schedule { order: listed, plan: as_listed, listed_loads }
+  var best = Schedule {
+    order: List.filled_by(job_count, job => Size(job)),
+    plan: as_listed,
+    listed_loads,
   }
 
-  order = conditions.some_order
-  Schedule { order, plan: plan_of(work.reordered(order)), listed_loads }
+  if not conditions.allow(best.order) {
+    best.order = conditions.some_order
+    best.plan = plan_of(work.reordered(best.order))
+  }
+
+  held = Set.of(work.start.filter_map(thing => thing))
+  jobs = Numbered.new(work.needs, work.capacity, thing => held.has(thing))
+  if job_count <= search.most_to_try_all {
+    var whole = Stretch.new(jobs, conditions)
+    if search.best_of_all(edit whole) is some(order) {
+      consider(edit best, order, work, conditions)
+    }
+  }
+
+  best
+}
+
+// Takes an order in place of the best so far, if it keeps the conditions and saves a load. A tie
+// goes to the lowest first job, then the lowest second job, and so on, so the caller's own order
+// wins every tie.
+fn consider<Thing: Key + Copy + Owned>(
+  edit best: Schedule<Thing>,
+  take order: List<Size>,
+  work: Work<Thing>,
+  conditions: Conditions,
+) {
+  if order == best.order or not conditions.allow(order) { return }
+  plan = plan_of(work.reordered(order))
+  if (plan.load_count(), order[..]) < (best.plan.load_count(), best.order[..]) {
+    best.order = order
+    best.plan = plan
+  }
 }
 
 fn plan_of<Thing: Key + Copy + Owned>(work: Work<Thing>) -> Plan<Thing> {

@@ -1,5 +1,5 @@
 // Examples of choosing an order. A job is a word, and it needs each of its letters.
-import athand { Before, Conflict, Refusal, Rush, Schedule }
+import athand { Before, Change, Conflict, Refusal, Rush, Schedule }
 
 fn schedule(
   jobs: Str,
@@ -21,6 +21,34 @@ fn schedule(
 // The order, its loads, and the loads as listed.
 fn outcome(chosen: Schedule<Char>) -> (List<Size>, Int, Int) {
   (chosen.order, chosen.plan.load_count(), chosen.listed_loads)
+}
+
+test "equal jobs are brought together, and the lowest jobs go first among equal orders" {
+  expect outcome(schedule("ab cd ab cd", 2)) == ([0, 2, 1, 3], 4, 8)
+}
+
+test "the order starts with what's loaded, and its steps are in running order" {
+  chosen = schedule("ab cd ab cd", 2, "cd")
+  expect outcome(chosen) == ([1, 3, 0, 2], 2, 8)
+  expect chosen.plan.steps.map(step => step.changes) == [
+    [],
+    [],
+    [Change { place: 0, remove: 'c', load: 'a' }, Change { place: 1, remove: 'd', load: 'b' }],
+    [],
+  ]
+}
+
+test "only orders that keep the befores count" {
+  expect outcome(schedule("ab cd ab cd", 2, befores: [(0, 1), (1, 2)])) == ([0, 1, 3, 2], 6, 8)
+}
+
+test "conditions can cost loads that the list as it stands wouldn't take" {
+  expect outcome(schedule("a a b b", 1, "a", [(0, 3)], [(3, 2)])) == ([0, 3, 2, 1], 2, 1)
+}
+
+test "a rush that saves nothing still gets the lowest order that keeps it" {
+  expect outcome(schedule("a b c d", 1, "", [(0, 3), (1, 3)], [(2, 2), (3, 4)]))
+    == ([0, 2, 1, 3], 4, 4)
 }
 
 test "befores can leave only one order" {

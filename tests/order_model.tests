@@ -1,0 +1,179 @@
+// Checks chosen orders against the ticket's words. It finds loads by `plan`, which model.tests
+// checks, and shares nothing with the code that chooses.
+import athand { Before, Conflict, Plan, Rush }
+import random
+
+data Day {
+  jobs: List<List<Int>>,
+  capacity: Size,
+  loaded: List<Int?>,
+  befores: List<Before>,
+  rushes: List<Rush>,
+}
+
+fn Day.schedule(self) -> athand.Schedule<Int> {
+  athand.schedule(@jobs, job => job, @capacity, @loaded, @befores, @rushes)
+}
+
+fn Day.plan(self, order: [Size]) -> Plan<Int> {
+  athand.plan(order.map(job => @jobs[job]), job => job, @capacity, @loaded)
+}
+
+fn Day.listed(self) -> List<Size> { List.filled_by(@jobs.size, job => Size(job)) }
+
+fn Day.is_kept_by(self, order: [Size]) -> Bool {
+  var turn = List.filled(order.size, 0)
+  for at, job in order { turn[job] = at }
+  @befores.all(before => turn[before.first] < turn[before.then])
+    and @rushes.all(rush => turn[rush.job] < rush.within)
+}
+
+// Every order of some jobs, with the lowest first job first, and so on.
+fn all_orders(jobs: [Size]) -> List<List<Size>> {
+  if jobs.is_empty() { return [[]] }
+  jobs.flat_map(first => all_orders(jobs.filter(job => job != first)).map(rest => [first] + rest))
+}
+
+// The rules for a list of any length. Returns the order.
+fn Day.check(self) -> List<Size> {
+  chosen = @schedule()
+  expect chosen.order.sorted() == @listed() and @is_kept_by(chosen.order)
+  expect chosen.plan == @plan(chosen.order)
+  expect chosen.listed_loads == @plan(@listed()).load_count()
+  if @is_kept_by(@listed()) {
+    expect chosen.plan.load_count() < chosen.listed_loads or chosen.order == @listed()
+  }
+
+  chosen.order
+}
+
+fn Day.due_within(self, turns: Int) -> List<Size> {
+  var due = Set.of(@rushes.filter(rush => rush.within <= turns).map(rush => rush.job))
+  for _ in @jobs {
+    for before in @befores {
+      if due.has(before.then) { due.add(before.first) }
+    }
+  }
+
+  @listed().filter(job => due.has(job))
+}
+
+// Tries every order.
+fn Day.check_fully(self) {
+  named = @befores.flat_map(before => [before.first, before.then]) + @rushes.map(rush => rush.job)
+  if named.first_where(job => job < 0 or job >= @jobs.size) is some(job) {
+    expect @schedule() fails Conflict.no_such_job(job)
+    return
+  }
+
+  orders = all_orders(@listed())
+  allowed = orders.filter(order => @is_kept_by(order))
+  if allowed.min_by(order => @plan(order).load_count()) is some(best) {
+    expect @check() == best
+    return
+  }
+
+  unrushed = Day { ..self, rushes: [] }
+  if orders.any(order => unrushed.is_kept_by(order)) {
+    turns =
+      @listed().first_where(turns => @due_within(turns).size > turns) else panic("too many are due")
+    due = @due_within(turns)
+    expect @schedule() fails Conflict.too_many_due(turns, due)
+    return
+  }
+
+  circle = @circle()
+  expect circle.first() == some(circle.min() else panic("a circle has a job"))
+  expect Set.of(circle).size == circle.size
+  for at, first in circle {
+    expect @befores.has(Before { first, then: circle[(at + 1) % circle.size] })
+  }
+}
+
+fn Day.circle(self) -> List<Size> {
+  _ = @schedule() catch Conflict(:circle(jobs)) { return jobs }
+  panic("it wasn't refused")
+}
+
+// Returns work that fits, with no conditions. The lower things are needed more often.
+fn random_day(edit rng: random.Rng, job_count: Size) -> Day {
+  capacity = rng.below(8)
+  things = 2 + rng.below(job_count + 2)
+  jobs = List.filled_by(job_count, _ => {
+    List.filled_by(rng.below(capacity + 1), _ => Int(rng.below(1 + rng.below(things))))
+  })
+
+  loaded = List.filled_by(rng.below(capacity + 1), _ => {
+    if rng.below(4) == 0 { none } else { some(Int(rng.below(things))) }
+  })
+
+  Day { jobs, capacity, loaded, befores: [], rushes: [] }
+}
+
+// Adds conditions that some order keeps, which is sometimes the list's own.
+fn Day.add_conditions(edit self, edit rng: random.Rng) {
+  var order = @listed()
+  if rng.below(3) > 0 { rng.shuffle(edit order) }
+  for _ in 0..rng.below(order.size + 1) {
+    (first, then) = (rng.below(order.size), rng.below(order.size))
+    if first < then {
+      @befores.push(Before { first: order[first], then: order[then] })
+    }
+  }
+
+  for _ in 0..rng.below(1 + rng.below(order.size + 1)) {
+    turn = rng.below(order.size)
+    @rushes.push(Rush { job: order[turn], within: turn + 1 + rng.below(1 + rng.below(order.size)) })
+  }
+}
+
+type Thing = Int where 0 <= it < 5
+type Job = List<Thing> where it.size <= 3
+type Jobs = List<Job> where it.size <= 5
+type Number = Int where -1 <= it <= 5
+
+test "any few jobs and conditions get the best order, or the right conflict" (
+  jobs: Jobs,
+  loaded: Job,
+  befores: List<(Number, Number)>,
+  rushes: List<(Number, Number)>,
+) {
+  day = Day {
+    jobs: jobs.map(job => job.map(thing => Int(thing))),
+    capacity: 3,
+    loaded: loaded.map(thing => some(Int(thing))),
+    befores: befores.map(((first, then)) => Before { first, then }),
+    rushes: rushes.map(((job, within)) => Rush { job, within }),
+  }
+
+  day.check_fully()
+}
+
+// Generated conditions mostly name a job that isn't there. These never do.
+test "conditions that may clash get the best order, or the right conflict" {
+  var rng = random.new(1)
+  for _ in 0..600 {
+    count = 1 + rng.below(6)
+    var day = random_day(edit rng, count)
+    day.befores = List.filled_by(rng.below(count), _ => Before {
+      first: rng.below(count),
+      then: rng.below(count),
+    })
+
+    day.rushes = List.filled_by(rng.below(count), _ => Rush {
+      job: rng.below(count),
+      within: rng.below(count + 2),
+    })
+
+    day.check_fully()
+  }
+}
+
+test "with 7 or 8 jobs, no order takes fewer loads" {
+  var rng = random.new(2)
+  for round in 0..16 {
+    var day = random_day(edit rng, 7 + round % 2)
+    if round >= 4 { day.add_conditions(edit rng) }
+    day.check_fully()
+  }
+}
