@@ -29,11 +29,15 @@ pub fn choose<Thing: Key + Copy + Owned>(
 
   held = Set.of(work.start.filter_map(thing => thing))
   jobs = Numbered.new(work.needs, work.capacity, thing => held.has(thing))
-  if job_count <= search.most_to_try_all {
+  if job_count <= stretch.longest {
     var whole = Stretch.new(jobs, conditions)
-    if search.best_of_all(edit whole) is some(order) {
-      consider(edit best, order, work, conditions)
+    found = if job_count <= search.most_to_try_all {
+      search.best_of_all(edit whole)
+    } else {
+      search.settle(edit whole, best.order)
     }
+
+    if found is some(order) { consider(edit best, order, work, conditions) }
   }
 
   best

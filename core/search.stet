@@ -31,3 +31,24 @@ fn advance(edit order: [Size]) {
     }
   }
 }
+
+// Moves one job at a time for as long as that saves a load. It returns none if `start` breaks a
+// condition.
+pub fn settle(edit stretch: Stretch, start: [Size]) -> List<Size>? {
+  var order = copy start, fewest = try stretch.loads(start), trial = copy start
+  loop {
+    before_pass = fewest
+    for from in 0..order.size {
+      for to in 0..order.size {
+        trial.copy_from(order)
+        trial.insert(to, trial.remove(from))
+        if stretch.loads(trial) is some(loads) and loads < fewest {
+          order.copy_from(trial)
+          fewest = loads
+        }
+      }
+    }
+
+    if fewest == before_pass { return order }
+  }
+}

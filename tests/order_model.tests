@@ -177,3 +177,26 @@ test "with 7 or 8 jobs, no order takes fewer loads" {
     day.check_fully()
   }
 }
+
+// Tries taking each job out, and putting it back everywhere else.
+fn Day.check_no_move_saves(self) {
+  order = @check()
+  loads = @plan(order).load_count()
+  for from, job in order {
+    for to in 0..order.size {
+      var moved = order.filter(other => other != job)
+      moved.insert(to, job)
+      expect to == from or not @is_kept_by(moved) or @plan(moved).load_count() >= loads
+    }
+  }
+}
+
+test "with up to 60 jobs, moving one never saves a load" {
+  var rng = random.new(3)
+  for count in [9, 9, 10, 12, 15, 20, 30, 45, 59, 60] {
+    var day = random_day(edit rng, count)
+    day.check_no_move_saves()
+    day.add_conditions(edit rng)
+    day.check_no_move_saves()
+  }
+}
