@@ -9,6 +9,10 @@ import ./search
 import ./stretch { Stretch }
 import ./work { Work }
 
+// Effort is counted in jobs and needs looked at, and never in time, so that the same input always
+// gets the same answer. This takes about half a second.
+const effort_on_a_stretch = 60_000_000
+
 pub fn choose<Thing: Key + Copy + Owned>(
   work: Work<Thing>,
   conditions: Conditions,
@@ -31,6 +35,11 @@ pub fn choose<Thing: Key + Copy + Owned>(
   jobs = Numbered.new(work.needs, work.capacity, thing => held.has(thing))
   if job_count <= stretch.longest {
     var whole = Stretch.new(jobs, conditions)
+    if job_count > search.most_to_try_all
+        and search.anneal(edit whole, best.order, effort_on_a_stretch) is some(order) {
+      consider(edit best, order, work, conditions)
+    }
+
     found = if job_count <= search.most_to_try_all {
       search.best_of_all(edit whole)
     } else {

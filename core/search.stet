@@ -1,5 +1,6 @@
 // Ways to look for a better order of a stretch.
 
+import random
 import ./stretch { Stretch }
 
 // 8 jobs have 40,320 orders.
@@ -50,5 +51,47 @@ pub fn settle(edit stretch: Stretch, start: [Size]) -> List<Size>? {
     }
 
     if fewest == before_pass { return order }
+  }
+}
+
+// Makes random changes to an order, and returns the best that it saw. It keeps each change that
+// costs nothing, and at first one in 50 of those that cost a load, since most better orders lie
+// beyond a worse one. The seed is fixed, so the answer is too. `effort` limits how many jobs and
+// needs it looks at.
+pub fn anneal(edit stretch: Stretch, start: [Size], effort: Size) -> List<Size>? {
+  tries = min(50 * start.size * start.size, effort / stretch.effort_of_a_try())
+  var order = copy start, loads = try stretch.loads(start), trial = copy start
+  var best = copy start, fewest = loads, rng = random.new(1)
+  for tries_left in reverse 0..tries {
+    trial.copy_from(order)
+    shake(edit trial, edit rng)
+    trial_loads = stretch.loads(trial) else continue
+    allowance = Int(rng.below(tries * 50) < tries_left)
+    if trial_loads > loads + allowance { continue }
+    order.copy_from(trial)
+    loads = trial_loads
+    if loads < fewest {
+      best.copy_from(order)
+      fewest = loads
+    }
+  }
+
+  best
+}
+
+// Reverses part of an order, or swaps that part's ends, or moves some jobs from one end of it to
+// the other.
+fn shake(edit order: [Size], edit rng: random.Rng) {
+  if order.size < 2 { return }
+  (one, other) = (rng.below(order.size), rng.below(order.size - 1))
+  edit part = if one <= other { order[one..other + 2] } else { order[other..one + 1] }
+  few = 1 + rng.below(1 + rng.below(part.size - 1))
+  match rng.below(6) {
+    0 => part.rotate_left(1)
+    1 => part.rotate_right(1)
+    2 => part.rotate_left(few)
+    3 => part.rotate_right(few)
+    4 => part.swap(0, part.size - 1)
+    else => part.reverse()
   }
 }

@@ -36,6 +36,9 @@ pub fn Stretch.new(take jobs: Numbered, conditions: Conditions) -> Stretch {
 
 pub fn Stretch.size(self) -> Size { @limits.size }
 
+// About how many jobs and needs one call of `loads` looks at.
+pub fn Stretch.effort_of_a_try(self) -> Int { 1 + @size() + @jobs.needs.sum(things => things.size) }
+
 // Returns the fewest loads for an order, or none if it breaks a condition.
 pub fn Stretch.loads(edit self, order: [Size]) -> Int? {
   if @allows(order) { @count_loads(order) } else { none }

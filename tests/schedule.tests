@@ -51,6 +51,25 @@ test "a rush that saves nothing still gets the lowest order that keeps it" {
     == ([0, 2, 1, 3], 4, 4)
 }
 
+test "three jobs, ten times over, are sorted into three runs" {
+  chosen = schedule("ab cd ef ".repeat(10), 2)
+  expect (chosen.plan.load_count(), chosen.listed_loads) == (6, 60)
+}
+
+test "a real day's 32 loads come down to 21 or fewer, and the same way every time" {
+  jobs = "acilm abej bce aek bei cdf abdfp ad blr ap abeis ab ag acdhj bct ajr aet ac bi af bce "
+    + "abek adeh acemr bcho"
+
+  chosen = schedule(jobs, 6)
+  expect chosen.plan.load_count() <= 21 and chosen.listed_loads == 32
+  expect schedule(jobs, 6) == chosen
+}
+
+test "a list that can't be bettered comes back unchanged" {
+  expect schedule("a ".repeat(15) + "c b " + "d ".repeat(13), 1).order
+    == List.filled_by(30, job => Size(job))
+}
+
 test "befores can leave only one order" {
   expect outcome(schedule("ab cd ab cd", 2, befores: [(0, 1), (1, 2), (2, 3)]))
     == ([0, 1, 2, 3], 8, 8)
