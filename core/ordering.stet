@@ -3,6 +3,7 @@
 
 import ../athand { Plan, Schedule }
 import ./conditions { Conditions }
+import ./draft
 import ./machine
 import ./numbered { Numbered }
 import ./search
@@ -10,8 +11,9 @@ import ./stretch { Stretch }
 import ./work { Work }
 
 // Effort is counted in jobs and needs looked at, and never in time, so that the same input always
-// gets the same answer. This takes about half a second.
+// gets the same answer. These take about half a second, and two seconds.
 const effort_on_a_stretch = 60_000_000
+const effort_on_a_draft = 600_000_000
 
 pub fn choose<Thing: Key + Copy + Owned>(
   work: Work<Thing>,
@@ -33,6 +35,11 @@ pub fn choose<Thing: Key + Copy + Owned>(
 
   held = Set.of(work.start.filter_map(thing => thing))
   jobs = Numbered.new(work.needs, work.capacity, thing => held.has(thing))
+  if job_count > search.most_to_try_all
+      and draft.order(jobs, conditions, effort_on_a_draft) is some(order) {
+    consider(edit best, order, work, conditions)
+  }
+
   if job_count <= stretch.longest {
     var whole = Stretch.new(jobs, conditions)
     if job_count > search.most_to_try_all

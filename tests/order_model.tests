@@ -200,3 +200,21 @@ test "with up to 60 jobs, moving one never saves a load" {
     day.check_no_move_saves()
   }
 }
+
+test "a long list keeps its conditions, and never gets more loads" {
+  var rng = random.new(4)
+  for count in [61, 62, 100, 250] {
+    var day = random_day(edit rng, count)
+    _ = day.check()
+    day.add_conditions(edit rng)
+    _ = day.check()
+  }
+}
+
+test "a long list that hides a perfect order comes close to it" {
+  // Each job needs one thing more than the last, so 505 loads would do.
+  var jobs = List.filled_by(500, job => List.filled_by(6, at => job + at)), rng = random.new(5)
+  rng.shuffle(edit jobs)
+  day = Day { jobs, capacity: 6, loaded: [], befores: [], rushes: [] }
+  expect day.plan(day.check()).load_count() <= 510
+}

@@ -51,9 +51,10 @@ test "a rush that saves nothing still gets the lowest order that keeps it" {
     == ([0, 2, 1, 3], 4, 4)
 }
 
-test "three jobs, ten times over, are sorted into three runs" {
-  chosen = schedule("ab cd ef ".repeat(10), 2)
-  expect (chosen.plan.load_count(), chosen.listed_loads) == (6, 60)
+test "three jobs, many times over, are sorted into three runs" {
+  (times, listed_loads) = each((10, 60), (333, 1_998))
+  chosen = schedule("ab cd ef ".repeat(times), 2)
+  expect (chosen.plan.load_count(), chosen.listed_loads) == (6, listed_loads)
 }
 
 test "a real day's 32 loads come down to 21 or fewer, and the same way every time" {

@@ -1,0 +1,127 @@
+// Drafts an order for a list of any length, by always taking the job that adds the fewest loads. It
+// works from the last turn to the first. That way a job that's ready stays ready, and no choice can
+// cause a rush to be missed.
+
+import ./conditions { Conditions, by_deadline }
+import ./numbered { Numbered }
+
+// To keep each choice quick, a larger machine is treated as one of this size, and a job's needs
+// beyond this many are taken to be loads.
+const most_held = 256
+
+// Jobs with the same needs are of one kind, which is named by the first of them.
+type Draft {
+  kind_of: List<Size>,
+  // For each job, its befores whose other job isn't placed, and one for its deadline.
+  waits: List<Int>,
+  ready: List<List<Size>>,  // For each kind, its jobs that wait for nothing.
+  uses_left: List<Int>,     // For each thing, the jobs that need it and aren't placed.
+  held: List<Size>,         // The most recently used comes first.
+  is_held: List<Bool>,
+
+  // These may also list kinds that are no longer ready.
+  ready_kinds: List<Size>,
+  ready_kinds_with: List<List<Size>>,
+}
+
+// `effort` is about how many needs it may look at in choosing. It only gives up if no order keeps
+// the conditions.
+pub fn order(jobs: Numbered, conditions: Conditions, effort: Size) -> List<Size>? {
+  job_count = jobs.needs.size
+  due = by_deadline(conditions.deadline)
+  var draft = Draft.new(jobs, conditions), backward = List<Size>()
+  for turn in reverse 0..job_count {
+    for job in due[turn + 1] { draft.end_a_wait(jobs, job) }
+    kind = try draft.choose(jobs, backward.last(), effort / job_count)
+    job = try draft.ready[kind].pop()
+    backward.push(job)
+    draft.hold(jobs.needs[job], min(jobs.capacity, most_held))
+    for first in conditions.earlier[job] { draft.end_a_wait(jobs, first) }
+  }
+
+  backward.reversed()
+}
+
+fn Draft.new(jobs: Numbered, conditions: Conditions) -> Draft {
+  job_count = jobs.needs.size
+  thing_count = jobs.is_loaded.size
+  var first_with = Map<List<Size>, Size>(), kind_of = List<Size>()
+  var waits = List.filled(job_count, 1), uses_left = List.filled(thing_count, 0)
+  for job, things in jobs.needs {
+    kind_of.push(first_with.get_or_insert(things, job))
+    for first in conditions.earlier[job] { waits[first] += 1 }
+    for thing in things { uses_left[thing] += 1 }
+  }
+
+  Draft {
+    kind_of,
+    waits,
+    ready: List.filled(job_count, List<Size>()),
+    uses_left,
+    held: [],
+    is_held: List.filled(thing_count, false),
+    ready_kinds: [],
+    ready_kinds_with: List.filled(thing_count, List<Size>()),
+  }
+}
+
+fn Draft.end_a_wait(edit self, jobs: Numbered, job: Size) {
+  @waits[job] -= 1
+  if @waits[job] > 0 { return }
+  kind = @kind_of[job]
+  if @ready[kind].is_empty() {
+    @ready_kinds.push(kind)
+    for thing in jobs.needs[kind] { @ready_kinds_with[thing].push(kind) }
+  }
+
+  @ready[kind].push(job)
+}
+
+// Returns a kind that's ready: the last job's if it can, or else the best that it finds.
+fn Draft.choose(edit self, jobs: Numbered, last_job: Size?, effort: Size) -> Size? {
+  if last_job is some(job) and not @ready[@kind_of[job]].is_empty() { return @kind_of[job] }
+  while @ready[try @ready_kinds.last()].is_empty() { @ready_kinds.pop() }
+  var best = try @ready_kinds.last(), best_cost = cost(jobs.needs[best], @is_held)
+  var effort_left: Int = effort
+  for looked_at, thing in @held {
+    edit kinds = @ready_kinds_with[thing]
+    stop_at = effort_left - effort_left / (@held.size - looked_at)
+    var at = kinds.size
+    while at > 0 and effort_left >= stop_at {
+      at -= 1
+      kind = kinds[at]
+      if @ready[kind].is_empty() {
+        kinds.swap_remove(at)
+        continue
+      }
+
+      kind_cost = cost(jobs.needs[kind], @is_held)
+      if kind_cost.0 == 0 { return kind }
+      if kind_cost < best_cost { (best, best_cost) = (kind, kind_cost) }
+      effort_left -= jobs.needs[kind].size
+    }
+  }
+
+  best
+}
+
+// Among jobs that add as many loads, the larger goes first, since the smaller is likelier to fit in
+// for nothing later.
+fn cost(things: [Size], is_held: [Bool]) -> (Int, Int) {
+  (things.size - things.first_items(most_held).count(thing => is_held[thing]), -things.size)
+}
+
+// Loads a job's needs. It drops what's never needed again, and then what was used longest ago.
+fn Draft.hold(edit self, things: [Size], capacity: Size) {
+  for thing in things {
+    @uses_left[thing] -= 1
+    @is_held[thing] = false
+  }
+
+  var held = things + @held.filter(thing => @is_held[thing])
+  for thing in @held { @is_held[thing] = false }
+  held.retain(thing => @uses_left[thing] > 0)
+  held.truncate(capacity)
+  for thing in held { @is_held[thing] = true }
+  @held = held
+}
