@@ -9,6 +9,9 @@ import ./numbered { Numbered }
 // beyond this many are taken to be loads.
 const most_held = 256
 
+// This takes about two seconds, and only a long list uses it all.
+const usual_effort = 600_000_000
+
 // Jobs with the same needs are of one kind, which is named by the first of them.
 type Draft {
   kind_of: List<Size>,
@@ -26,7 +29,7 @@ type Draft {
 
 // `effort` is about how many needs it may look at in choosing. It only gives up if no order keeps
 // the conditions.
-pub fn order(jobs: Numbered, conditions: Conditions, effort: Size) -> List<Size>? {
+pub fn order(jobs: Numbered, conditions: Conditions, effort: Size = usual_effort) -> List<Size>? {
   job_count = jobs.needs.size
   due = by_deadline(conditions.deadline)
   var draft = Draft.new(jobs, conditions), backward = List<Size>()

@@ -1,19 +1,18 @@
 // Chooses the order of the jobs. The searches only propose orders. One is taken if it keeps the
 // conditions, and the planner itself finds that it saves a load.
+//
+// Their effort is counted in needs looked at, and never in time, so that the same input always gets
+// the same answer.
 
 import ../athand { Plan, Schedule }
 import ./conditions { Conditions }
 import ./draft
 import ./machine
 import ./numbered { Numbered }
+import ./polish
 import ./search
 import ./stretch { Stretch }
 import ./work { Work }
-
-// Effort is counted in jobs and needs looked at, and never in time, so that the same input always
-// gets the same answer. These take about half a second, and two seconds.
-const effort_on_a_stretch = 60_000_000
-const effort_on_a_draft = 600_000_000
 
 pub fn choose<Thing: Key + Copy + Owned>(
   work: Work<Thing>,
@@ -35,25 +34,20 @@ pub fn choose<Thing: Key + Copy + Owned>(
 
   held = Set.of(work.start.filter_map(thing => thing))
   jobs = Numbered.new(work.needs, work.capacity, thing => held.has(thing))
-  if job_count > search.most_to_try_all
-      and draft.order(jobs, conditions, effort_on_a_draft) is some(order) {
-    consider(edit best, order, work, conditions)
+  if job_count <= search.most_to_try_all {
+    var whole = Stretch.new(jobs, conditions, List.filled_by(job_count, job => [Size(job)]), 0)
+    consider(edit best, search.best_of_all(edit whole), work, conditions)
+    return best
   }
 
+  consider(edit best, draft.order(jobs, conditions), work, conditions)
+  consider(edit best, polish.order(jobs, conditions, best.order), work, conditions)
+
+  // This comes last, so that no single move improves the order that's returned.
   if job_count <= stretch.longest {
-    var whole = Stretch.new(jobs, conditions)
-    if job_count > search.most_to_try_all
-        and search.anneal(edit whole, best.order, effort_on_a_stretch) is some(order) {
-      consider(edit best, order, work, conditions)
-    }
-
-    found = if job_count <= search.most_to_try_all {
-      search.best_of_all(edit whole)
-    } else {
-      search.settle(edit whole, best.order)
-    }
-
-    if found is some(order) { consider(edit best, order, work, conditions) }
+    var whole = Stretch.new(jobs, conditions, best.order.map(job => [job]), 0)
+    settled = search.settle(edit whole).map(order => order.map(at => best.order[at]))
+    consider(edit best, settled, work, conditions)
   }
 
   best
@@ -64,10 +58,11 @@ pub fn choose<Thing: Key + Copy + Owned>(
 // wins every tie.
 fn consider<Thing: Key + Copy + Owned>(
   edit best: Schedule<Thing>,
-  take order: List<Size>,
+  take proposal: List<Size>?,
   work: Work<Thing>,
   conditions: Conditions,
 ) {
+  order = take proposal else return
   if order == best.order or not conditions.allow(order) { return }
   plan = plan_of(work.reordered(order))
   if (plan.load_count(), order[..]) < (best.plan.load_count(), best.order[..]) {

@@ -9,7 +9,7 @@ pub const most_to_try_all = 8
 // Returns the order with the fewest loads. Among equals it has the lowest first job, then the
 // lowest second job, and so on.
 pub fn best_of_all(edit stretch: Stretch) -> List<Size>? {
-  var order = List.filled_by(stretch.size(), job => Size(job))
+  var order = stretch.as_given()
   var best: List<Size>? = none, fewest = Int.max_value()
   var order_count = 1
   for choices in 1..=order.size { order_count *= choices }
@@ -33,10 +33,10 @@ fn advance(edit order: [Size]) {
   }
 }
 
-// Moves one job at a time for as long as that saves a load. It returns none if `start` breaks a
-// condition.
-pub fn settle(edit stretch: Stretch, start: [Size]) -> List<Size>? {
-  var order = copy start, fewest = try stretch.loads(start), trial = copy start
+// Moves one job at a time for as long as that saves a load. It returns none if the stretch as given
+// breaks a condition.
+pub fn settle(edit stretch: Stretch) -> List<Size>? {
+  var order = stretch.as_given(), fewest = try stretch.loads(order), trial = copy order
   loop {
     before_pass = fewest
     for from in 0..order.size {
@@ -54,17 +54,17 @@ pub fn settle(edit stretch: Stretch, start: [Size]) -> List<Size>? {
   }
 }
 
-// Makes random changes to an order, and returns the best that it saw. It keeps each change that
-// costs nothing, and at first one in 50 of those that cost a load, since most better orders lie
-// beyond a worse one. The seed is fixed, so the answer is too. `effort` limits how many jobs and
-// needs it looks at.
-pub fn anneal(edit stretch: Stretch, start: [Size], effort: Size) -> List<Size>? {
-  tries = min(50 * start.size * start.size, effort / stretch.effort_of_a_try())
-  var order = copy start, loads = try stretch.loads(start), trial = copy start
-  var best = copy start, fewest = loads, rng = random.new(1)
+// Makes random changes to positions `from..to` of the order, and returns the best that it saw. It
+// keeps each change that costs nothing, and at first one in 50 of those that cost a load, since
+// most better orders lie beyond a worse one. The seed is fixed, so the answer is too. `effort`
+// limits how many jobs and needs it looks at.
+pub fn anneal(edit stretch: Stretch, from: Size, to: Size, effort: Size) -> List<Size>? {
+  tries = min(50 * (to - from) * (to - from), effort / stretch.effort_of_a_try())
+  var order = stretch.as_given(), loads = try stretch.loads(order), trial = copy order
+  var best = copy order, fewest = loads, rng = random.new(1)
   for tries_left in reverse 0..tries {
     trial.copy_from(order)
-    shake(edit trial, edit rng)
+    shake(edit trial[from..to], edit rng)
     trial_loads = stretch.loads(trial) else continue
     allowance = Int(rng.below(tries * 50) < tries_left)
     if trial_loads > loads + allowance { continue }

@@ -1,43 +1,69 @@
-// A few jobs that run one after another, in a form that lets a search try a great many orders of
-// them. An order here is a list of positions in the stretch.
+// A short part of the day, in a form that lets a search try a great many orders of it. It's made of
+// batches, which are jobs with the same needs that stay together. An order here is a list of
+// positions in the stretch.
 
 import ./conditions { Conditions }
 import ./numbered { Numbered }
 
-// A set of a stretch's jobs, or of its times, has to fit in the bits of a u64.
+// A set of a stretch's batches, or of its times, has to fit in the bits of a u64.
 pub const longest = 60
 
-// A time is 0 for never, 1 for the start, and 2 or more for a job.
+// A time is 0 for never, 1 for the start, and 2 or more for a batch.
 type Time = u8 where it < 64
 
-// `earlier` has a bit for each job that has to run before this one.
-type Limits { earlier: u64, deadline: Size }
+// `earlier` has a bit for each batch that has to run before this one. `latest` is how many of the
+// stretch's jobs may.
+type Limits { job_count: Size, earlier: u64, latest: Int }
 
 // `last_used` is only scratch space.
 pub type Stretch {
-  jobs: Numbered,
+  batches: Numbered,
   limits: List<Limits>,
   at_start: List<Time>,
   last_used: List<Time>,
 }
 
-pub fn Stretch.new(take jobs: Numbered, conditions: Conditions) -> Stretch {
-  require jobs.needs.size <= longest
+// The first batch starts at `first_turn` of the day. Unless that's 0, nothing is taken to be
+// loaded.
+pub fn Stretch.new(
+  jobs: Numbered,
+  conditions: Conditions,
+  batches: [List<Size>],
+  first_turn: Size,
+) -> Stretch {
+  require batches.size <= longest
 
-  limits = List.filled_by(jobs.needs.size, job => {
-    var earlier: u64 = 0
-    for first in conditions.earlier[job] { earlier |= 1 << first }
-    Limits { earlier, deadline: conditions.deadline[job] }
-  })
+  var batch_of = Map<Size, Size>()
+  for at, batch in batches {
+    for job in batch { batch_of[job] = at }
+  }
 
-  at_start = jobs.is_loaded.map(is_loaded => Time(Int(is_loaded)))
-  Stretch { jobs, limits, at_start, last_used: at_start }
+  var limits = List<Limits>()
+  for at, batch in batches {
+    var earlier: u64 = 0, latest = Int.max_value()
+    for ahead, job in batch {
+      latest = min(latest, conditions.deadline[job] - 1 - ahead - first_turn)
+      for first in conditions.earlier[job] {
+        if batch_of.get(first) is some(other) and other != at { earlier |= 1 << other }
+      }
+    }
+
+    limits.push(Limits { job_count: batch.size, earlier, latest })
+  }
+
+  needs = batches.map(batch => jobs.needs[batch[0]])
+  numbered = Numbered.new(needs, jobs.capacity, thing => first_turn == 0 and jobs.is_loaded[thing])
+  at_start = numbered.is_loaded.map(is_loaded => Time(Int(is_loaded)))
+  Stretch { batches: numbered, limits, at_start, last_used: at_start }
 }
 
-pub fn Stretch.size(self) -> Size { @limits.size }
+// Returns the order that the batches were given in.
+pub fn Stretch.as_given(self) -> List<Size> { List.filled_by(@limits.size, at => Size(at)) }
 
-// About how many jobs and needs one call of `loads` looks at.
-pub fn Stretch.effort_of_a_try(self) -> Int { 1 + @size() + @jobs.needs.sum(things => things.size) }
+// About how many batches and needs one call of `loads` looks at.
+pub fn Stretch.effort_of_a_try(self) -> Int {
+  1 + @limits.size + @batches.needs.sum(things => things.size)
+}
 
 // Returns the fewest loads for an order, or none if it breaks a condition.
 pub fn Stretch.loads(edit self, order: [Size]) -> Int? {
@@ -45,10 +71,12 @@ pub fn Stretch.loads(edit self, order: [Size]) -> Int? {
 }
 
 fn Stretch.allows(self, order: [Size]) -> Bool {
-  var has_run: u64 = 0
-  for turn, job in order {
-    if turn >= @limits[job].deadline or (@limits[job].earlier & ~has_run) != 0 { return false }
-    has_run |= 1 << job
+  var has_run: u64 = 0, turn = 0
+  for batch in order {
+    limits = @limits[batch]
+    if turn > limits.latest or (limits.earlier & ~has_run) != 0 { return false }
+    has_run |= 1 << batch
+    turn += limits.job_count
   }
 
   true
@@ -61,11 +89,11 @@ fn Stretch.allows(self, order: [Size]) -> Bool {
 fn Stretch.count_loads(edit self, order: [Size]) -> Int {
   // `idle[t]` counts the places that were last used at time t. Bit t - 1 is set if there are any.
   var idle = [0; 65], idle_times: u64 = 1, loads = 0
-  idle[1] = @jobs.capacity
+  idle[1] = @batches.capacity
   @last_used.copy_from(@at_start)
-  for turn, job in order {
-    now = Time(turn + 2)
-    things = @jobs.needs[job]
+  for at, batch in order {
+    now = Time(at + 2)
+    things = @batches.needs[batch]
     for thing in things {
       long_enough = idle_times & ((u64(1) << @last_used[thing]) - 1)
       loads += Int(long_enough == 0)

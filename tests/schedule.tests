@@ -57,6 +57,13 @@ test "three jobs, many times over, are sorted into three runs" {
   expect (chosen.plan.load_count(), chosen.listed_loads) == (6, listed_loads)
 }
 
+test "in a long list, a whole run moves to follow a rush, or to use what's loaded" {
+  jobs = "ab cd ef ".repeat(333)
+  expect schedule(jobs, 2, rushes: [(1, 1)]).plan.load_count() == 6
+  expect schedule(jobs, 2, befores: [(2, 3), (3, 4)]).plan.load_count() == 6
+  expect schedule(jobs, 2, "ef").plan.load_count() == 4
+}
+
 test "a real day's 32 loads come down to 21 or fewer, and the same way every time" {
   jobs = "acilm abej bce aek bei cdf abdfp ad blr ap abeis ab ag acdhj bct ajr aet ac bi af bce "
     + "abek adeh acemr bcho"

@@ -1,0 +1,43 @@
+// Improves an order of any length, by annealing one stretch of it after another.
+
+import ./conditions { Conditions }
+import ./numbered { Numbered }
+import ./search
+import ./stretch { Stretch, longest }
+
+// This many batches at each end of a stretch stay put, and stand for the rest of the day.
+const margin = 10
+
+// Stretches overlap, so that a batch can move on from one to the next.
+const stride = 20
+
+// These take about a third of a second, and two seconds.
+const effort_on_a_stretch = 60_000_000
+const usual_effort = 400_000_000
+
+// Each stretch is judged alone, so the day as a whole may now and then get worse. It only gives up
+// if `start` breaks a condition.
+pub fn order(
+  jobs: Numbered,
+  conditions: Conditions,
+  start: [Size],
+  effort: Size = usual_effort,
+) -> List<Size>? {
+  var batches = start.chunks_by(job => jobs.needs[job][..]).map(batch => copy batch)
+  stretch_count = 1 + max(batches.size - longest, 0).ceil_div(stride)
+  effort_each = min(effort_on_a_stretch, effort / stretch_count)
+  var first_turn = 0
+  for number in 0..stretch_count {
+    from = number * stride
+    to = min(from + longest, batches.size)
+    given = copy batches[from..to]
+    var part = Stretch.new(jobs, conditions, given, first_turn)
+    lead = if from == 0 { 0 } else { margin }
+    tail = if to == batches.size { 0 } else { margin }
+    better = try search.anneal(edit part, lead, given.size - tail, effort_each)
+    for at, batch in better { batches[from + at] = given[batch] }
+    first_turn += batches[from..to].first_items(stride).sum(batch => batch.size)
+  }
+
+  batches.flatten()
+}
