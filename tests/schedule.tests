@@ -104,6 +104,16 @@ test "a circle is given from its lowest job on, in the order that the befores as
   ])
 }
 
+test "a chain or a circle of befores can be longer than the stack is deep" {
+  jobs = "a ".repeat(100_000)
+  chain = List.filled_by(99_999, job => (job + 1, Int(job)))
+  backward = List.filled_by(100_000, job => Size(99_999 - job))
+  expect schedule(jobs, 1, befores: chain).order == backward
+
+  circle = backward.last_items(1) + backward[..99_999]
+  expect schedule(jobs, 1, befores: chain + [(0, 99_999)]) fails Conflict.circle(circle)
+}
+
 test "the first job that isn't in the list is named, even if there's a circle" {
   expect schedule("a b c", 1, befores: [(1, 1), (0, 3)]) fails Conflict.no_such_job(3)
   expect schedule("a b c", 1, befores: [(9, -1), (4, 0)]) fails Conflict.no_such_job(9)
