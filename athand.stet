@@ -15,8 +15,9 @@ import ./core/work { Work }
 import ./lemmas/replaying
 import ./lemmas/rivals
 import ./rules {
-  all_fits, can_be_made, changes_in, gives_up_the_furthest, is_fewest, is_layout_after,
-  is_table_of_loads, is_the_reason, is_workable, loads_in, serves_each_job,
+  all_fits, as_listed, can_be_kept, is_the_conflict, keeps_conditions, can_be_made, changes_in,
+  gives_up_the_furthest, is_fewest, is_layout_after, is_table_of_loads, is_the_reason, is_workable,
+  loads_in, serves_each_job,
 }
 
 // Take `remove` out of the place, unless that's none, and then put `load` in.
@@ -160,6 +161,24 @@ pub fn schedule<Job, Thing: Key + Copy + Owned>(
   befores: [Before] = [],
   rushes: [Rush] = [],
 ) -> Schedule<Thing> fails Refusal | Conflict {
+  spec wanted = jobs.map(needs)
+
+  claim succeeds == (all_fits(wanted, capacity, loaded) and can_be_kept(jobs.size, befores, rushes))
+  claim if fails Refusal(refusal) { is_the_reason(refusal, wanted, capacity, loaded) }
+  claim if fails Conflict(conflict) {
+    all_fits(wanted, capacity, loaded) and is_the_conflict(conflict, jobs.size, befores, rushes)
+  }
+
+  claim if succeeds { keeps_conditions(result.order, jobs.size, befores, rushes) }
+
+  // A list that keeps its conditions is only reordered to save a load. proved.stet shows that
+  // `plan` and `listed_loads` are what planning the two orders gives.
+  claim if succeeds and keeps_conditions(as_listed(jobs.size), jobs.size, befores, rushes) {
+    loads_in(result.plan.steps) <= result.listed_loads
+      and (loads_in(result.plan.steps) < result.listed_loads
+        or result.order == as_listed(jobs.size))
+  }
+
   checked = Work.new(jobs.map(needs), capacity, loaded)
   ordering.choose(checked, Conditions.new(jobs.size, befores, rushes))
 }

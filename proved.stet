@@ -1,9 +1,11 @@
 // This file is only here for its proofs. A generic function is proved for the types that it's
 // given, so this gives it Text, Int and a record, with any needs at all.
-import ./athand { Refusal }
+import ./athand { Before, Conflict, Refusal, Rush }
+import ./core/machine
+import ./core/work { Work }
 import ./lemmas/replaying
 import ./lemmas/rivals
-import ./rules { all_fits, changes_in, is_within }
+import ./rules { all_fits, can_be_kept, changes_in, is_within }
 
 pub data Thread { maker: Text, shade: Int }
 
@@ -47,26 +49,75 @@ fn shows_what_youd_get<Thing: Key + Copy + Owned>(
   shown[min(places - capacity, shown.size - 1)] == plan.load_count()
 }
 
-pub fn with_texts(jobs: [List<Text>], capacity: Size, loaded: [Text?]) fails Refusal {
-  use_every_call(jobs, capacity, loaded)
+// Whether a schedule's plan is the one that you'd get by listing the jobs in its order yourself,
+// and its listed loads are those of the plan for the list as it stands.
+fn schedules_what_youd_get<Thing: Key + Copy + Owned>(
+  jobs: [List<Thing>],
+  capacity: Size,
+  loaded: [Thing?],
+  befores: [Before],
+  rushes: [Rush],
+) -> Bool {
+  claim succeeds == (all_fits(jobs, capacity, loaded) and can_be_kept(jobs.size, befores, rushes))
+  claim if succeeds { result }
+
+  chosen = athand.schedule(jobs, things => things, capacity, loaded, befores, rushes)
+  relisted = chosen.order.map(job => jobs[job])
+  replanned = athand.plan(relisted, things => things, capacity, loaded)
+  spec wanted = jobs.map(things => things)
+  prove relisted.map(things => things) == chosen.order.map(job => wanted[job])
+  spec reordered = Work.new(wanted, capacity, loaded).reordered(chosen.order)
+  spec again = Work.new(relisted.map(things => things), capacity, loaded)
+  prove identical(reordered, again)
+  prove chosen.plan.start == replanned.start
+  prove replanned.steps == machine.run(again)
+  prove chosen.plan.steps == machine.run(reordered)
+  prove chosen.plan == replanned
+  listed = athand.plan(jobs, things => things, capacity, loaded)
+  chosen.plan == replanned and chosen.listed_loads == listed.load_count()
 }
 
-pub fn with_ints(jobs: [List<Int>], capacity: Size, loaded: [Int?]) fails Refusal {
-  use_every_call(jobs, capacity, loaded)
+pub fn with_texts(
+  jobs: [List<Text>],
+  capacity: Size,
+  loaded: [Text?],
+  befores: [Before],
+  rushes: [Rush],
+) fails Refusal | Conflict {
+  use_every_call(jobs, capacity, loaded, befores, rushes)
 }
 
-pub fn with_records(jobs: [List<Thread>], capacity: Size, loaded: [Thread?]) fails Refusal {
-  use_every_call(jobs, capacity, loaded)
+pub fn with_ints(
+  jobs: [List<Int>],
+  capacity: Size,
+  loaded: [Int?],
+  befores: [Before],
+  rushes: [Rush],
+) fails Refusal | Conflict {
+  use_every_call(jobs, capacity, loaded, befores, rushes)
+}
+
+pub fn with_records(
+  jobs: [List<Thread>],
+  capacity: Size,
+  loaded: [Thread?],
+  befores: [Before],
+  rushes: [Rush],
+) fails Refusal | Conflict {
+  use_every_call(jobs, capacity, loaded, befores, rushes)
 }
 
 fn use_every_call<Thing: Key + Copy + Owned>(
   jobs: [List<Thing>],
   capacity: Size,
   loaded: [Thing?],
+  befores: [Before],
+  rushes: [Rush],
 ) {
   plan = athand.plan(jobs, things => things, capacity, loaded)
   _ = plan.load_count()
   _ = plan.final_layout()
   for job in 0..plan.steps.size { _ = seen_during(jobs, capacity, loaded, job) }
   _ = shows_what_youd_get(jobs, capacity, loaded, capacity)
+  _ = schedules_what_youd_get(jobs, capacity, loaded, befores, rushes)
 }

@@ -270,6 +270,12 @@ pub spec fn is_workable<Thing: Key>(
 
 // The rest is about choosing an order, which is a list of positions in the caller's list of jobs.
 
+pub spec fn as_listed(job_count: Size) -> List<Size> {
+  claim result.size == job_count and every turn, job in result { job == turn }
+
+  if job_count == 0 { [] } else { as_listed(job_count - 1) + [job_count - 1] }
+}
+
 pub spec fn runs_each_once(order: [Size], job_count: Int) -> Bool {
   order.size == job_count
     and order.all_distinct(job => job)

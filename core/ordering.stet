@@ -1,10 +1,12 @@
 // Chooses the order of the jobs. The searches only propose orders. One is taken if it keeps the
-// conditions, and the planner itself finds that it saves a load.
+// conditions, and the planner itself finds that it's no worse.
 //
 // Their effort is counted in needs looked at, and never in time, so that the same input always gets
 // the same answer.
 
 import ../athand { Plan, Schedule }
+import ../lemmas/tables { is_allowed }
+import ../rules { loads_in }
 import ./conditions { Conditions }
 import ./draft
 import ./machine
@@ -18,6 +20,10 @@ pub fn choose<Thing: Key + Copy + Owned>(
   work: Work<Thing>,
   conditions: Conditions,
 ) -> Schedule<Thing> {
+  proved require conditions.earlier.size == work.needs.size
+  claim is_sound(result, work, conditions)
+  claim result.listed_loads == loads_in(plan_of(work).steps)
+
   job_count = work.needs.size
   as_listed = plan_of(work)
   listed_loads = as_listed.load_count()
@@ -53,19 +59,23 @@ pub fn choose<Thing: Key + Copy + Owned>(
   best
 }
 
-// Takes an order in place of the best so far, if it keeps the conditions and saves a load. A tie
-// goes to the lowest first job, then the lowest second job, and so on, so the caller's own order
-// wins every tie.
+// Takes an order in place of the best so far, if it keeps the conditions and takes no more loads.
+// The caller's own order only gives way to one that saves a load.
 fn consider<Thing: Key + Copy + Owned>(
   edit best: Schedule<Thing>,
   take proposal: List<Size>?,
   work: Work<Thing>,
   conditions: Conditions,
 ) {
+  proved require conditions.earlier.size == work.needs.size and is_sound(best, work, conditions)
+  claim is_sound(best, work, conditions) and best.listed_loads == old best.listed_loads
+
   order = take proposal else return
   if order == best.order or not conditions.allow(order) { return }
   plan = plan_of(work.reordered(order))
-  if (plan.load_count(), order[..]) < (best.plan.load_count(), best.order[..]) {
+  saved = best.plan.load_count() - plan.load_count()
+  is_callers_own = best.order.is_sorted()
+  if saved > 0 or (saved == 0 and not is_callers_own) {
     best.order = order
     best.plan = plan
   }
@@ -73,4 +83,20 @@ fn consider<Thing: Key + Copy + Owned>(
 
 fn plan_of<Thing: Key + Copy + Owned>(work: Work<Thing>) -> Plan<Thing> {
   Plan { start: work.start, steps: machine.run(work) }
+}
+
+// Whether a schedule keeps the conditions, has its order's plan, and only differs from a list that
+// keeps them too if that saves a load.
+spec fn is_sound<Thing: Key + Copy + Owned>(
+  best: Schedule<Thing>,
+  work: Work<Thing>,
+  conditions: Conditions,
+) -> Bool {
+  listed = rules.as_listed(work.needs.size)
+  is_allowed(best.order, conditions.earlier, conditions.deadline)
+    and best.plan == plan_of(work.reordered(best.order))
+    and if is_allowed(listed, conditions.earlier, conditions.deadline) {
+      loads_in(best.plan.steps) < best.listed_loads
+        or (best.order == listed and loads_in(best.plan.steps) == best.listed_loads)
+    }
 }
