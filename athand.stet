@@ -179,6 +179,8 @@ pub fn schedule<Job, Thing: Key + Copy + Owned>(
         or result.order == as_listed(jobs.size))
   }
 
+  claim terminates
+
   checked = Work.new(jobs.map(needs), capacity, loaded)
   ordering.choose(checked, Conditions.new(jobs.size, befores, rushes))
 }

@@ -2,6 +2,8 @@
 // works from the last turn to the first. That way a job that's ready stays ready, and no choice can
 // cause a rush to be missed.
 
+must only panic explicitly
+
 import ./conditions { Conditions, by_deadline }
 import ./numbered { Numbered }
 
@@ -30,15 +32,19 @@ type Draft {
 // `effort` is about how many needs it may look at in choosing. It only gives up if no order keeps
 // the conditions.
 pub fn order(jobs: Numbered, conditions: Conditions, effort: Size = usual_effort) -> List<Size>? {
+  proved require conditions.earlier.size == jobs.needs.size
+
   job_count = jobs.needs.size
   due = by_deadline(conditions.deadline)
   var draft = Draft.new(jobs, conditions), backward = List<Size>()
   for turn in reverse 0..job_count {
+    invariant draft.is_for(jobs) and are_below(backward, job_count)
+
     for job in due[turn + 1] { draft.end_a_wait(jobs, job) }
     kind = try draft.choose(jobs, backward.last(), effort / job_count)
     job = try draft.ready[kind].pop()
     backward.push(job)
-    draft.hold(jobs.needs[job], min(jobs.capacity, most_held))
+    draft.hold(jobs, job)
     for first in conditions.earlier[job] { draft.end_a_wait(jobs, first) }
   }
 
@@ -46,6 +52,9 @@ pub fn order(jobs: Numbered, conditions: Conditions, effort: Size = usual_effort
 }
 
 fn Draft.new(jobs: Numbered, conditions: Conditions) -> Draft {
+  proved require conditions.earlier.size == jobs.needs.size
+  claim result.is_for(jobs)
+
   job_count = jobs.needs.size
   thing_count = jobs.is_loaded.size
   var first_with = Map<List<Size>, Size>(), kind_of = List<Size>()
@@ -69,6 +78,9 @@ fn Draft.new(jobs: Numbered, conditions: Conditions) -> Draft {
 }
 
 fn Draft.end_a_wait(edit self, jobs: Numbered, job: Size) {
+  proved require @is_for(jobs) and job < jobs.needs.size
+  claim @is_for(jobs)
+
   @waits[job] -= 1
   if @waits[job] > 0 { return }
   kind = @kind_of[job]
@@ -82,6 +94,9 @@ fn Draft.end_a_wait(edit self, jobs: Numbered, job: Size) {
 
 // Returns a kind that's ready: the last job's if it can, or else the best that it finds.
 fn Draft.choose(edit self, jobs: Numbered, last_job: Size?, effort: Size) -> Size? {
+  proved require @is_for(jobs) and if last_job is some(job) { job < jobs.needs.size }
+  claim @is_for(jobs) and if result is some(kind) { kind < jobs.needs.size }
+
   if last_job is some(job) and not @ready[@kind_of[job]].is_empty() { return @kind_of[job] }
   while @ready[try @ready_kinds.last()].is_empty() { @ready_kinds.pop() }
   var best = try @ready_kinds.last(), best_cost = cost(jobs.needs[best], @is_held)
@@ -111,11 +126,17 @@ fn Draft.choose(edit self, jobs: Numbered, last_job: Size?, effort: Size) -> Siz
 // Among jobs that add as many loads, the larger goes first, since the smaller is likelier to fit in
 // for nothing later.
 fn cost(things: [Size], is_held: [Bool]) -> (Int, Int) {
+  proved require are_below(things, is_held.size)
+
   (things.size - things.first_items(most_held).count(thing => is_held[thing]), -things.size)
 }
 
 // Loads a job's needs. It drops what's never needed again, and then what was used longest ago.
-fn Draft.hold(edit self, things: [Size], capacity: Size) {
+fn Draft.hold(edit self, jobs: Numbered, job: Size) {
+  proved require @is_for(jobs) and job < jobs.needs.size
+  claim @is_for(jobs)
+
+  things = jobs.needs[job]
   for thing in things {
     @uses_left[thing] -= 1
     @is_held[thing] = false
@@ -124,7 +145,30 @@ fn Draft.hold(edit self, things: [Size], capacity: Size) {
   var held = things + @held.filter(thing => @is_held[thing])
   for thing in @held { @is_held[thing] = false }
   held.retain(thing => @uses_left[thing] > 0)
-  held.truncate(capacity)
+  held.truncate(min(jobs.capacity, most_held))
   for thing in held { @is_held[thing] = true }
   @held = held
+}
+
+// The rest is only for the proofs.
+
+spec fn are_below(numbers: [Size], limit: Int) -> Bool {
+  every number in numbers { number < limit }
+}
+
+// Whether each list has an item for every job or every thing, and names only those.
+spec fn Draft.is_for(self, jobs: Numbered) -> Bool {
+  job_count = jobs.needs.size
+  thing_count = jobs.is_loaded.size
+  @kind_of.size == job_count
+    and @waits.size == job_count
+    and @ready.size == job_count
+    and @uses_left.size == thing_count
+    and @is_held.size == thing_count
+    and @ready_kinds_with.size == thing_count
+    and are_below(@kind_of, job_count)
+    and are_below(@ready_kinds, job_count)
+    and are_below(@held, thing_count)
+    and (every ready in @ready { are_below(ready, job_count) })
+    and every kinds in @ready_kinds_with { are_below(kinds, job_count) }
 }

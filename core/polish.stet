@@ -1,9 +1,11 @@
 // Improves an order of any length, by annealing one stretch of it after another.
 
+must only panic explicitly
+
 import ./conditions { Conditions }
 import ./numbered { Numbered }
 import ./search
-import ./stretch { Stretch, longest }
+import ./stretch { Stretch, is_batch, is_within, longest }
 
 // This many batches at each end of a stretch stay put, and stand for the rest of the day.
 const margin = 10
@@ -23,21 +25,42 @@ pub fn order(
   start: [Size],
   effort: Size = usual_effort,
 ) -> List<Size>? {
-  var batches = start.chunks_by(job => jobs.needs[job][..]).map(batch => copy batch)
+  proved require conditions.earlier.size == jobs.needs.size and is_within(start, jobs.needs.size)
+
+  var batches = in_batches(jobs, start), done = List<Size>()
   stretch_count = 1 + max(batches.size - longest, 0).ceil_div(stride)
   effort_each = min(effort_on_a_stretch, effort / stretch_count)
-  var first_turn = 0
   for number in 0..stretch_count {
+    invariant every batch in batches { is_batch(batch, jobs.needs.size) }
+
     from = number * stride
     to = min(from + longest, batches.size)
     given = copy batches[from..to]
-    var part = Stretch.new(jobs, conditions, given, first_turn)
+    var part = Stretch.new(jobs, conditions, given, done.size)
     lead = if from == 0 { 0 } else { margin }
     tail = if to == batches.size { 0 } else { margin }
     better = try search.anneal(edit part, lead, given.size - tail, effort_each)
     for at, batch in better { batches[from + at] = given[batch] }
-    first_turn += batches[from..to].first_items(stride).sum(batch => batch.size)
+    final_to = if to == batches.size { to } else { from + stride }
+    for batch in batches[from..final_to] { done.extend(batch) }
   }
 
-  batches.flatten()
+  done
+}
+
+// Splits an order wherever the needs change.
+fn in_batches(jobs: Numbered, start: [Size]) -> List<List<Size>> {
+  proved require is_within(start, jobs.needs.size)
+  claim every batch in result { is_batch(batch, jobs.needs.size) }
+
+  var batches = List<List<Size>>()
+  for job in start {
+    if edit batches.last() is some(batch) and jobs.needs[batch[0]] == jobs.needs[job] {
+      batch.push(job)
+    } else {
+      batches.push([job])
+    }
+  }
+
+  batches
 }

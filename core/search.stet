@@ -1,41 +1,50 @@
 // Ways to look for a better order of a stretch.
 
-import random
-import ./stretch { Stretch }
+must only panic explicitly
 
-// 8 jobs have 40,320 orders.
+import random
+import ./stretch { Stretch, is_within }
+
+// This many jobs have this many orders.
 pub const most_to_try_all = 8
+const most_orders = 40_320
 
 // Returns the order with the fewest loads. Among equals it has the lowest first job, then the
 // lowest second job, and so on.
 pub fn best_of_all(edit stretch: Stretch) -> List<Size>? {
+  proved require stretch.size() <= most_to_try_all
+
   var order = stretch.as_given()
   var best: List<Size>? = none, fewest = Int.max_value()
-  var order_count = 1
-  for choices in 1..=order.size { order_count *= choices }
-  for _ in 0..order_count {
+  for _ in 0..most_orders {
     if stretch.loads(order) is some(loads) and loads < fewest { (best, fewest) = (order, loads) }
-    advance(edit order)
+    if not advance(edit order) { break }
   }
 
   best
 }
 
-// Steps to the next order in a dictionary of them all, unless this is the last.
-fn advance(edit order: [Size]) {
+// Steps to the next order in a dictionary of them all, or returns false if this is the last.
+fn advance(edit order: [Size]) -> Bool {
+  claim every at in order { (old order).has(at) }
+
   for at in reverse 1..order.size {
     for higher in reverse at..order.size {
       if order[higher] < order[at - 1] { continue }
       order.swap(at - 1, higher)
       order[at..].reverse()
-      return
+      return true
     }
   }
+
+  false
 }
 
 // Moves one job at a time for as long as that saves a load. It returns none if the stretch as given
 // breaks a condition.
 pub fn settle(edit stretch: Stretch) -> List<Size>? {
+  claim if result is some(order) { is_within(order, old stretch.size()) }
+
   var order = stretch.as_given(), fewest = try stretch.loads(order), trial = copy order
   loop {
     before_pass = fewest
@@ -59,6 +68,9 @@ pub fn settle(edit stretch: Stretch) -> List<Size>? {
 // most better orders lie beyond a worse one. The seed is fixed, so the answer is too. `effort`
 // limits how many jobs and needs it looks at.
 pub fn anneal(edit stretch: Stretch, from: Size, to: Size, effort: Size) -> List<Size>? {
+  proved require from <= to <= stretch.size()
+  claim if result is some(order) { is_within(order, old stretch.size()) }
+
   tries = min(50 * (to - from) * (to - from), effort / stretch.effort_of_a_try())
   var order = stretch.as_given(), loads = try stretch.loads(order), trial = copy order
   var best = copy order, fewest = loads, rng = random.new(1)
@@ -82,6 +94,8 @@ pub fn anneal(edit stretch: Stretch, from: Size, to: Size, effort: Size) -> List
 // Reverses part of an order, or swaps that part's ends, or moves some jobs from one end of it to
 // the other.
 fn shake(edit order: [Size], edit rng: random.Rng) {
+  claim every at in order { (old order).has(at) }
+
   if order.size < 2 { return }
   (one, other) = (rng.below(order.size), rng.below(order.size - 1))
   edit part = if one <= other { order[one..other + 2] } else { order[other..one + 1] }

@@ -2,6 +2,8 @@
 // batches, which are jobs with the same needs that stay together. An order here is a list of
 // positions in the stretch.
 
+must only panic explicitly
+
 import ./conditions { Conditions }
 import ./numbered { Numbered }
 
@@ -22,6 +24,8 @@ pub type Stretch {
   at_start: List<Time>,
   last_used: List<Time>,
 }
+  claim @limits.size == @batches.needs.size and @limits.size <= longest
+  claim @at_start.size == @batches.is_loaded.size and @last_used.size == @at_start.size
 
 // The first batch starts at `first_turn` of the day. Unless that's 0, nothing is taken to be
 // loaded.
@@ -31,10 +35,14 @@ pub fn Stretch.new(
   batches: [List<Size>],
   first_turn: Size,
 ) -> Stretch {
-  require batches.size <= longest
+  proved require batches.size <= longest and conditions.earlier.size == jobs.needs.size
+  proved require every batch in batches { is_batch(batch, jobs.needs.size) }
+  claim result.size() == batches.size
 
   var batch_of = Map<Size, Size>()
   for at, batch in batches {
+    invariant every _, other in batch_of { other < batches.size }
+
     for job in batch { batch_of[job] = at }
   }
 
@@ -67,10 +75,15 @@ pub fn Stretch.effort_of_a_try(self) -> Int {
 
 // Returns the fewest loads for an order, or none if it breaks a condition.
 pub fn Stretch.loads(edit self, order: [Size]) -> Int? {
+  proved require is_within(order, @size())
+  claim @size() == old @size() and if result is some(loads) { 0 <= loads < Int.max_value() }
+
   if @allows(order) { @count_loads(order) } else { none }
 }
 
 fn Stretch.allows(self, order: [Size]) -> Bool {
+  proved require is_within(order, @size())
+
   var has_run: u64 = 0, turn = 0
   for batch in order {
     limits = @limits[batch]
@@ -87,6 +100,9 @@ fn Stretch.allows(self, order: [Size]) -> Bool {
 // used of those places, which leaves the longer waits for other things. If there's none, it's a
 // load, and takes the most recently used place of all.
 fn Stretch.count_loads(edit self, order: [Size]) -> Int {
+  proved require is_within(order, @size())
+  claim @size() == old @size() and 0 <= result < Int.max_value()
+
   // `idle[t]` counts the places that were last used at time t. Bit t - 1 is set if there are any.
   var idle = [0; 65], idle_times: u64 = 1, loads = 0
   idle[1] = @batches.capacity
@@ -98,6 +114,7 @@ fn Stretch.count_loads(edit self, order: [Size]) -> Int {
       long_enough = idle_times & ((u64(1) << @last_used[thing]) - 1)
       loads += Int(long_enough == 0)
       time = (if long_enough == 0 { idle_times } else { long_enough }).bit_width()
+      if time == 0 or idle[time] <= 0 { panic("a job that fits has a place for each need") }
       idle[time] -= 1
       idle_times ^= u64(idle[time] == 0) << (time - 1)
       @last_used[thing] = now
@@ -108,4 +125,14 @@ fn Stretch.count_loads(edit self, order: [Size]) -> Int {
   }
 
   loads
+}
+
+pub spec fn Stretch.size(self) -> Int { @limits.size }
+
+pub spec fn is_within(order: [Size], size: Int) -> Bool {
+  order.size == size and every at in order { at < size }
+}
+
+pub spec fn is_batch(batch: [Size], job_count: Int) -> Bool {
+  batch.size > 0 and every job in batch { job < job_count }
 }

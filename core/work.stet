@@ -42,7 +42,7 @@ pub fn Work.new<Thing: Key + Copy + Owned>(
 
 // The same work, with the jobs listed in another order.
 pub fn Work.reordered<Thing: Key + Copy + Owned>(self, order: [Size]) -> Work<Thing> {
-  require every job in order { job < @needs.size }
+  proved require every job in order { job < @needs.size }
 
   Work { needs: order.map(job => @needs[job]), capacity: @capacity, start: @start }
 }
