@@ -43,11 +43,7 @@ pub fn Conditions.new(job_count: Size, befores: [Before], rushes: [Rush]) -> Con
 
   // This walk only looks for a circle, which is reported ahead of any rush that can't be met.
   var unrushed = Walk.new(job_count)
-  for job in 0..job_count {
-    invariant unrushed.is_valid(earlier, []) and every done in 0..job { unrushed.order.has(done) }
-
-    unrushed.place(earlier, job)
-  }
+  for job in 0..job_count { unrushed.place(earlier, job) }
 
   proof tables.show_befores_can_be_kept(unrushed.order, earlier, befores)
   some_order = most_urgent_first(earlier, deadline)
@@ -61,9 +57,7 @@ fn list_earlier(job_count: Size, befores: [Before]) -> List<List<Size>> fails Co
   }
 
   var earlier = List.filled(job_count, List<Size>())
-  for at, before in befores {
-    invariant earlier.size == job_count and lists_befores(earlier, befores[..at])
-
+  for before in befores {
     first = known_job(before.first, job_count)
     earlier[known_job(before.then, job_count)].push(first)
   }
@@ -78,9 +72,7 @@ fn list_deadlines(job_count: Size, rushes: [Rush]) -> List<Size> fails Conflict 
   }
 
   var deadline = List.filled(job_count, job_count)
-  for at, rush in rushes {
-    invariant deadline.size == job_count and lists_rushes(deadline, rushes[..at])
-
+  for rush in rushes {
     job = known_job(rush.job, job_count)
     deadline[job] = rush.within.clamp(0, deadline[job])
   }

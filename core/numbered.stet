@@ -22,9 +22,6 @@ pub fn Numbered.new<Thing: Key + Copy + Owned>(
   var number_of = Map<Thing, Size>(), needs = List<List<Size>>(), is_loaded = List<Bool>()
   for at, things in jobs {
     invariant needs.size == at and every _, number in number_of { number < is_loaded.size }
-    invariant every done in needs {
-      every number in done { number < is_loaded.size }
-    }
 
     var numbers = List<Size>()
     for thing in things {

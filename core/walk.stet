@@ -37,8 +37,11 @@ pub fn Walk.place(edit self, earlier: [List<Size>], job: Size) fails Conflict {
   while not path.is_empty() {
     invariant @is_valid(earlier, path) and (old @order).is_prefix_of(@order)
     invariant if path.is_empty() { @order.has(job) } else { path[0].job == job }
+
+    // It only places jobs that lead to this one, which is why a rush brings forward no others.
     invariant every each in @order { (old @order).has(each) or leads_to(earlier, each, job) }
     invariant every each in path { leads_to(earlier, each.job, job) }
+
     decreases (
       @marks.count(mark => mark == :unseen),
       path.size,

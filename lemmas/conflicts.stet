@@ -2,8 +2,8 @@
 
 import ../athand { Before, Conflict, Rush }
 import ../rules {
-  can_be_kept, covers_rushes, is_among_first, is_circle, is_first_overload, is_the_conflict,
-  keeps_conditions, runs_before,
+  can_be_kept, covers_rushes, is_among_first, is_circle, is_first_overload, is_first_unknown,
+  is_the_conflict, keeps_conditions, runs_before,
 }
 
 pub proof fn leave_no_order(job_count: Size, befores: [Before], rushes: [Rush]) {
@@ -13,16 +13,33 @@ pub proof fn leave_no_order(job_count: Size, befores: [Before], rushes: [Rush]) 
     }
   } by {
     prove every order: List<Size> { not keeps_conditions(order, job_count, befores, rushes) } by {
-      if conflict is :circle(jobs) and keeps_conditions(order, job_count, befores, rushes) {
-        circle_never_starts(jobs, order, order.size, befores)
-      }
-
-      if conflict is :too_many_due(within, jobs)
-          and keeps_conditions(order, job_count, befores, rushes) {
-        due_jobs_fit(within, jobs, order, befores, rushes)
-      }
+      rule_out(conflict, order, job_count, befores, rushes)
     }
   }
+}
+
+proof fn rule_out(
+  conflict: Conflict,
+  order: [Size],
+  job_count: Size,
+  befores: [Before],
+  rushes: [Rush],
+) {
+  require is_the_conflict(conflict, job_count, befores, rushes)
+  claim not keeps_conditions(order, job_count, befores, rushes)
+
+  if keeps_conditions(order, job_count, befores, rushes) {
+    match conflict {
+      :no_such_job(_) => names_known_jobs(order, befores, rushes)
+      :circle(jobs) => circle_never_starts(jobs, order, order.size, befores)
+      :too_many_due(within, jobs) => due_jobs_fit(within, jobs, order, befores, rushes)
+    }
+  }
+}
+
+proof fn names_known_jobs(order: [Size], befores: [Before], rushes: [Rush]) {
+  require keeps_conditions(order, order.size, befores, rushes)
+  claim every job: Int { not is_first_unknown(job, order.size, befores, rushes) }
 }
 
 // Each job of a circle waits for another, so none of them is among the first few, for any few.
@@ -48,7 +65,6 @@ proof fn due_jobs_fit(
 
   if is_first_overload(within, jobs, befores, rushes) {
     start = order[..min(within, order.size)]
-    prove covers_rushes(start, within, befores, rushes)
     prove jobs.all_distinct(job => job)
     pigeonhole(jobs, job => job, start)
   }

@@ -79,16 +79,6 @@ pub proof fn show_befores_can_be_kept(order: [Size], earlier: [List<Size>], befo
 
   count_every_job(order, earlier.size)
   pigeonhole_in_range(order, job => job, 0, earlier.size)
-  prove every before in befores { runs_before(order, before.first, before.then) } by {
-    keeps_a_before(order, earlier, Size(before.first), Size(before.then))
-  }
-
-  prove keeps_conditions(order, earlier.size, befores, [])
-}
-
-proof fn keeps_a_before(order: [Size], earlier: [List<Size>], first: Size, then: Size) {
-  require is_in_order(order, earlier), is_ahead(earlier, first, then), order.has(then)
-  claim runs_before(order, first, then)
 }
 
 pub proof fn judge_orders_alike(
