@@ -8,6 +8,8 @@
 pub module
 
 import ./core/conditions { Conditions }
+import ./core/draft
+import ./core/stretch
 import ./core/machine
 import ./core/ordering
 import ./core/savings
@@ -179,6 +181,9 @@ pub fn schedule<Job, Thing: Key + Copy + Owned>(
         or result.order == as_listed(jobs.size))
   }
 
+  // The exceptions are totals that would take 2^63 needs or befores to overflow, and a check that a
+  // job which fits has a place for each need.
+  claim never panics except [prelude.Slice.sum, draft.add_to, stretch.no_place_is_idle]
   claim terminates
 
   checked = Work.new(jobs.map(needs), capacity, loaded)

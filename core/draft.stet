@@ -2,8 +2,6 @@
 // works from the last turn to the first. That way a job that's ready stays ready, and no choice can
 // cause a rush to be missed.
 
-must only panic explicitly
-
 import ./conditions { Conditions, by_deadline }
 import ./numbered { Numbered }
 
@@ -61,8 +59,8 @@ fn Draft.new(jobs: Numbered, conditions: Conditions) -> Draft {
   var waits = List.filled(job_count, 1), uses_left = List.filled(thing_count, 0)
   for job, things in jobs.needs {
     kind_of.push(first_with.get_or_insert(things, job))
-    for first in conditions.earlier[job] { waits[first] += 1 }
-    for thing in things { uses_left[thing] += 1 }
+    for first in conditions.earlier[job] { add_to(edit waits[first], 1) }
+    for thing in things { add_to(edit uses_left[thing], 1) }
   }
 
   Draft {
@@ -81,7 +79,7 @@ fn Draft.end_a_wait(edit self, jobs: Numbered, job: Size) {
   proved require @is_for(jobs) and job < jobs.needs.size
   claim @is_for(jobs)
 
-  @waits[job] -= 1
+  add_to(edit @waits[job], -1)
   if @waits[job] > 0 { return }
   kind = @kind_of[job]
   if @ready[kind].is_empty() {
@@ -138,7 +136,7 @@ fn Draft.hold(edit self, jobs: Numbered, job: Size) {
 
   things = jobs.needs[job]
   for thing in things {
-    @uses_left[thing] -= 1
+    add_to(edit @uses_left[thing], -1)
     @is_held[thing] = false
   }
 
@@ -149,6 +147,9 @@ fn Draft.hold(edit self, jobs: Numbered, job: Size) {
   for thing in held { @is_held[thing] = true }
   @held = held
 }
+
+// This has a name so that `schedule`'s claim not to panic can leave out just its overflow.
+pub fn add_to(edit count: Int, change: Int) { count += change }
 
 // The rest is only for the proofs.
 

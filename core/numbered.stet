@@ -1,7 +1,5 @@
 // The jobs' needs, with the things numbered from 0 so that a search can keep them in lists.
 
-must only panic explicitly
-
 // Each job's needs are sorted, with no repeats. A thing that no job needs has no number.
 pub type Numbered {
   pub readonly needs: List<List<Size>>,

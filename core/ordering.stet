@@ -4,8 +4,6 @@
 // Their effort is counted in needs looked at, and never in time, so that the same input always gets
 // the same answer.
 
-must only panic explicitly
-
 import ../athand { Plan, Schedule }
 import ../lemmas/tables { is_allowed }
 import ../rules { loads_in }

@@ -1,7 +1,5 @@
 // Improves an order of any length, by annealing one stretch of it after another.
 
-must only panic explicitly
-
 import ./conditions { Conditions }
 import ./numbered { Numbered }
 import ./search

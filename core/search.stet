@@ -1,7 +1,5 @@
 // Ways to look for a better order of a stretch.
 
-must only panic explicitly
-
 import random
 import ./stretch { Stretch, is_within }
 

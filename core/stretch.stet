@@ -2,8 +2,6 @@
 // batches, which are jobs with the same needs that stay together. An order here is a list of
 // positions in the stretch.
 
-must only panic explicitly
-
 import ./conditions { Conditions }
 import ./numbered { Numbered }
 
@@ -114,7 +112,7 @@ fn Stretch.count_loads(edit self, order: [Size]) -> Int {
       long_enough = idle_times & ((u64(1) << @last_used[thing]) - 1)
       loads += Int(long_enough == 0)
       time = (if long_enough == 0 { idle_times } else { long_enough }).bit_width()
-      if time == 0 or idle[time] <= 0 { panic("a job that fits has a place for each need") }
+      if time == 0 or idle[time] <= 0 { no_place_is_idle() }
       idle[time] -= 1
       idle_times ^= u64(idle[time] == 0) << (time - 1)
       @last_used[thing] = now
@@ -126,6 +124,10 @@ fn Stretch.count_loads(edit self, order: [Size]) -> Int {
 
   loads
 }
+
+pub fn no_place_is_idle() -> never { panic("a job that fits has a place for each need") }
+
+// The rest is only for the proofs.
 
 pub spec fn Stretch.size(self) -> Int { @limits.size }
 
