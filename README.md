@@ -1,5 +1,5 @@
 # athand
-Plans loads and removals for a limited set of places when all the upcoming needs are known: threads on an embroidery machine, tools in a magazine, or pages in a cache. It always gives up what's needed furthest ahead, which makes the fewest loads for your order of jobs.
+Plans loads and removals for a limited set of places when all the upcoming needs are known: threads on an embroidery machine, tools in a magazine, or pages in a cache. It always gives up what's needed furthest ahead, which makes the fewest loads for your order of jobs. It can also [choose the order](#choosing-the-order).
 
 Add it to a Stet project with `stet add PATH/TO/THIS/FOLDER workshop/athand`.
 
@@ -49,12 +49,45 @@ Jobs can be of any type, and things of any type that can be a Map's key and owns
 | `plan.layout_during(job)` | What's in every place while that job runs. It replays the plan, so to visit every job, copy `plan.start` and call `step.apply_to(edit layout)` for each step. |
 | `plan.final_layout()` | What's left at the end, which can be the next plan's `loaded`. |
 | `loads_by_extra_places(jobs, needs, capacity, loaded)` | The fewest loads with 0, 1, 2 and more extra places, up to the last that helps. |
+| `schedule(jobs, needs, capacity, loaded, befores, rushes)` | A Schedule: the `order` that it chose, the `plan` for that order, and the `listed_loads` that your list takes as it stands. The last three arguments can each be left out. |
 
-`plan` and `loads_by_extra_places` fail with a `Refusal`, which prints as a sentence:
+`plan`, `loads_by_extra_places` and `schedule` fail with a `Refusal`, which prints as a sentence:
 - `:too_big(job, needed, capacity)` has the position of the first job that needs more different things than fit.
 - `:no_such_place(place, capacity)` means that `loaded` has a thing beyond the capacity.
 
-Each thing takes one place and fits any place, and every load costs the same. The jobs are never reordered. A million needs take about half a second to plan, and up to about two seconds for the extra places.
+Each thing takes one place and fits any place, and every load costs the same. Only `schedule` reorders the jobs. A million needs take about half a second to plan, and up to about two seconds for the extra places.
+
+## Choosing the order
+```stet
+import workshop/athand { Before, Rush }
+
+fn main() {
+  jobs = ["ab", "cd", "ab", "cd"]
+  befores = [Before { first: 1, then: 2 }]  // Job 1 runs at some time before job 2.
+  rushes = [Rush { job: 3, within: 2 }]     // Job 3 is among the first 2 to run.
+  chosen = athand.schedule(jobs, job => job.char_list(), 2, befores: befores, rushes: rushes)
+  Console.print("{chosen.order}: {chosen.plan.load_count()} loads, not {chosen.listed_loads}")
+}
+```
+```text
+[1, 3, 0, 2]: 4 loads, not 8
+```
+The conditions and the order name jobs by their positions in your list. The plan is in running order, so `plan.steps[i]` and `plan.layout_during(i)` are for `jobs[order[i]]`. Your list needn't keep the conditions, and if it doesn't, the chosen order may take more than `listed_loads`. If it does, you get it back unchanged unless a load is saved. The same input always gives the same answer.
+
+**With more than 8 jobs, the order may not be the best.** Among the orders that keep the conditions:
+
+| Jobs | What you get | Time, with 6 needs a job |
+|-|-|-|
+| Up to 8 | No order takes fewer loads. Among equals it has the lowest first job, then the lowest second, and so on. | Hundredths of a second |
+| 9 to 60 | Taking one job out and putting it back elsewhere never saves a load, but a larger change might. | Up to half a second |
+| More | A good order, which even one move might improve. The longer the list, the less each part of it is searched. | Up to 3 s for 1,000 jobs, 8 s for 100,000 and 20 s for a million |
+
+Up to 60 jobs, the time grows with their needs: 60 jobs of 1,000 needs each take about 4 s.
+
+If the work fits but no order keeps the conditions, `schedule` fails with a `Conflict`, which also prints as a sentence. It's the first of these that applies:
+- `:no_such_job(job)` has the first number that isn't a position in your list, looking through the befores and then the rushes.
+- `:circle(jobs)` has the jobs of one circle of befores, from its lowest job on. Each has to run before the next, and the last before the first.
+- `:too_many_due(within, jobs)` has the smallest N within which more than N jobs are due, and all of those jobs, lowest first. A job is due if it has a rush of N or less, or has to run before such a job, directly or through others.
 
 ## What's proved
 - Everything that a job needs is there when it runs, in the place that its step gives.
@@ -62,20 +95,29 @@ Each thing takes one place and fits any place, and every load costs the same. Th
 - A thing is only loaded before a job that needs it, and nothing is removed while a place is empty. What's removed is needed no sooner than anything that stays, unless another place holds it too.
 - No other way to run the jobs in that order makes fewer loads, even one that loads early or moves things between places for nothing. In particular, no other list of steps that an operator could follow has fewer changes.
 - Each number from `loads_by_extra_places` is the number of loads in the plan that you'd get with that many extra places, so the first is `plan`'s own. Every extra place in the list saves at least one load, and no place after those saves any.
-- Both calls refuse exactly when a job doesn't fit or something is loaded beyond the capacity. They name the first such place, or if there's none, the first such job and how many things it needs.
-- Work that fits always gets an answer: both calls end and don't panic, given enough memory and a `needs` that returns.
+- `plan` and `loads_by_extra_places` refuse exactly when a job doesn't fit or something is loaded beyond the capacity. They name the first such place, or if there's none, the first such job and how many things it needs.
+- Work that fits always gets an answer from those two: they end and don't panic, given enough memory and a `needs` that returns.
 - `load_count` and the layouts agree with the plan's changes. Given enough memory, the layout calls don't panic, unless you ask `layout_during` for a job that isn't in the plan.
+- `schedule` runs every job exactly once, and keeps every before and every rush.
+- Its plan is exactly the one that `plan` gives for the jobs in the chosen order, and `listed_loads` is the count of the one that it gives for your list.
+- If your list keeps the conditions, the chosen order takes fewer loads, or else is your own.
+- It refuses exactly when `plan` would, or when no order keeps the conditions. The refusal is the first that applies, with the details that are given above.
+- It ends, and doesn't panic outside the places that are listed below, given enough memory and a `needs` that returns.
 
 rules.stet defines the words that the claims use, and lemmas/rivals.stet shows that its "other ways to run the jobs" include every plan that could be followed. lemmas/fewest.stet says why the plan is the best, and the top of core/savings.stet has a guide to the proof of the extra places.
 
 ## Where the proofs stop
 - Stet proves generic code one type at a time. proved.stet does so for things that are Text, Int or a record of both, with any lists of needs. Other types of thing run the same code. A `needs` that has effects, such as counting its calls, is only tested.
 - They don't rule out running out of stack in `loads_by_extra_places`. Its one recursion halves the number of things each time, so it's never more than 33 calls deep.
-- They don't rule out an overflow in `load_count`. That would take more changes than fit in memory.
+- They don't rule out an overflow in `load_count`. That would take more changes than fit in memory. The same goes for `schedule`'s totals of loads, needs and befores.
+- The quick count of loads that `schedule`'s searches use isn't proved, and nor is its check that a job which fits finds a place for each need, which would panic. The searches only propose orders, and proved code decides whether to take each. So a fault in them could cost loads, but couldn't break a condition.
 
 ## What's only tested
 - How ties are broken: the lowest empty place is filled first, the lowest of the things that are needed equally far ahead goes first, and jobs use the first of two copies.
 - That things which are variants, tuples, lists or optionals get the same answers as numbers do.
-- That both calls ask each job for its needs once, in order.
+- That each call asks each job for its needs once, in your list's order.
+- How good a chosen order is. The rules for up to 8 jobs and up to 60 are tested by planning every other order, or every single move.
+- That the same input gives the same order. The searches use a fixed seed, and never look at the clock.
 - The wording of the refusals.
 - That a million needs can be planned. test/large.stet prints the times, and doesn't check them.
+- That choosing an order takes at most two seconds for 60 jobs, ten for 1,000 and a minute for 100,000. test/long_days.stet checks that for three shapes of work.

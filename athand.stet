@@ -154,7 +154,8 @@ pub fn loads_by_extra_places<Job, Thing: Key + Copy + Owned>(
 
 // Chooses an order for the jobs that keeps the conditions and takes few loads, and plans it.
 // Conditions name jobs by their positions in `jobs`. `needs` is called once for each job, in the
-// order that they're listed.
+// order that they're listed. With up to 8 jobs no order is better, and with up to 60 no move of a
+// single job is.
 pub fn schedule<Job, Thing: Key + Copy + Owned>(
   jobs: [Job],
   needs: fn(Job) -> List<Thing>,

@@ -28,6 +28,10 @@ fn check_alike<Other: Key + Copy + Owned>(things: [Other], jobs: [Job], loaded: 
 
   expect athand.loads_by_extra_places(other_jobs, job => job, 3, other_loaded)
     == athand.loads_by_extra_places(jobs, job => job, 3, loaded)
+
+  // Nine jobs are enough to reach every search.
+  expect athand.schedule(other_jobs.first_items(9), job => job, 3, other_loaded).order
+    == athand.schedule(jobs.first_items(9), job => job, 3, loaded).order
 }
 
 test "records that share a field are still different things" (jobs: List<Job>, loaded: Layout) {
