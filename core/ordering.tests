@@ -61,3 +61,28 @@ test "a stretch counts the planner's loads" {
     }
   }
 }
+
+// In the public call, the other searches leave it little to do.
+test "settling a poor order leaves no move that saves a load" {
+  var rng = random.new(3)
+  for _ in 0..200 {
+    count = 9 + rng.below(12)
+    needs = List.filled_by(count, _ => List.filled_by(rng.below(5), _ => rng.below(12)))
+    conditions = random_conditions(edit rng, count)
+    start = conditions.some_order
+    var whole =
+      Stretch.new(Numbered.new(needs, 4, _ => false), conditions, start.map(job => [job]), 0)
+    settled = (search.settle(edit whole) else panic("the start is allowed")).map(at => start[at])
+    expect conditions.allow(settled)
+
+    work = Work.new(needs, 4, List<Int?>())
+    loads = plan_of(work.reordered(settled)).load_count()
+    for job in settled {
+      for to in 0..count {
+        var moved = settled.filter(other => other != job)
+        moved.insert(to, job)
+        expect not conditions.allow(moved) or plan_of(work.reordered(moved)).load_count() >= loads
+      }
+    }
+  }
+}

@@ -218,3 +218,11 @@ test "a long list that hides a perfect order comes close to it" {
   day = Day { jobs, capacity: 6, loaded: [], befores: [], rushes: [] }
   expect day.plan(day.check()).load_count() <= 510
 }
+
+// The random search usually leaves no move to make. These jobs need so much that it's cut short.
+test "with 60 jobs of many needs, moving one still never saves a load" {
+  set_time_limit(120s)
+  var rng = random.new(6)
+  jobs = List.filled_by(60, _ => List.filled_by(120, _ => Int(rng.below(400))))
+  Day { jobs, capacity: 130, loaded: [], befores: [], rushes: [] }.check_no_move_saves()
+}

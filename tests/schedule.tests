@@ -51,6 +51,10 @@ test "a rush that saves nothing still gets the lowest order that keeps it" {
     == ([0, 2, 1, 3], 4, 4)
 }
 
+test "the best order of 8 jobs can be the very last one" {
+  expect outcome(schedule("ab bc cd de ef fg gh hi", 2, "hi")) == ([7, 6, 5, 4, 3, 2, 1, 0], 7, 9)
+}
+
 test "three jobs, many times over, are sorted into three runs" {
   (times, listed_loads) = each((10, 60), (333, 1_998))
   chosen = schedule("ab cd ef ".repeat(times), 2)
