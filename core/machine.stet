@@ -93,7 +93,8 @@ fn Machine.new<Thing: Key + Copy + Owned>(
     }
   }
 
-  Machine { capacity: work.capacity, layout: work.start, place_of, ranking: Ranking.new(due) }
+  ranking = Ranking.new(due, List.filled(work.start.size, false))
+  Machine { capacity: work.capacity, layout: work.start, place_of, ranking }
 }
 
 // Loads one of a job's needs that's missing.
@@ -132,9 +133,9 @@ fn Machine.load<Thing: Key + Copy + Owned>(
 
   if place == @layout.size {
     @layout.push(none)
-    @ranking.push(job)
+    @ranking.push(job, false)
   } else {
-    @ranking.set(place, job)
+    @ranking.set(place, job, false)
   }
 
   remove = replace(edit @layout[place], some(thing))
@@ -156,7 +157,8 @@ fn Machine.choose_place(edit self) -> Size {
   claim held_in(@layout, result) is none or @is_full_and_furthest(result)
 
   while @full_below < @layout.size and @layout[@full_below] is not none { @full_below += 1 }
-  if @full_below < @capacity { @full_below } else { @ranking.furthest() }
+  if @full_below < @capacity { return @full_below }
+  @ranking.furthest(is_favorite: false) else panic("there's a place")
 }
 
 // Returns where each of a job's needs is, and ranks those places by when they're needed next.
@@ -176,7 +178,7 @@ fn Machine.finish(edit self, work: Work<Thing>, job: Size, next: [Size]) -> List
       places.has(other) or due == (old @ranking.due)[other]
     }
 
-    @ranking.set(place, next[at])
+    @ranking.set(place, next[at], @ranking.is_favorite[place])
   }
 
   places
