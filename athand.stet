@@ -1,6 +1,6 @@
 // Plans loads and removals for a limited set of places, such as an embroidery machine's needles,
-// when the needs of all the upcoming jobs are known. It always gives up what's needed furthest
-// ahead, which makes the fewest loads.
+// when the needs of all the upcoming jobs are known. It gives up what's needed furthest
+// ahead, which makes the fewest loads, or else spares a favorite by a plan that makes no more.
 //
 // Jobs and places are numbered from 0. A layout is a list of what's in each place, with none for a
 // place that's empty. Any places past the end of the list are empty too.
@@ -87,11 +87,15 @@ Conflict is Shown {
 
 // Returns a plan with the fewest loads for the jobs in this order. `loaded` is the layout before
 // the first job. `needs` is called once for each job, in order.
+//
+// Other things are given up ahead of `favorites`. If doing that throughout would cost a load, then
+// favorites only win among things that are needed equally far ahead, or never again.
 pub fn plan<Job, Thing: Key + Copy + Owned>(
   jobs: [Job],
   needs: fn(Job) -> List<Thing>,
   capacity: Size,
   loaded: [Thing?] = [],
+  favorites: [Thing] = [],
 ) -> Plan<Thing> fails Refusal {
   spec wanted = jobs.map(needs)
 
@@ -115,7 +119,7 @@ pub fn plan<Job, Thing: Key + Copy + Owned>(
     }
   }
 
-  claim if succeeds {
+  claim if succeeds and favorites.is_empty() {
     gives_up_the_furthest(result.start, result.steps, wanted, capacity)
   }
 
@@ -125,12 +129,13 @@ pub fn plan<Job, Thing: Key + Copy + Owned>(
 
   checked = Work.new(jobs.map(needs), capacity, loaded)
   proof rivals.include_every_plan(checked.start, checked.needs, capacity)
-  Plan { start: checked.start, steps: machine.run(checked) }
+  Plan { start: checked.start, steps: machine.run(checked, favorites) }
 }
 
 // Shows how the loads would fall with more places, which would start empty. Item 0 is the number of
 // loads in `plan`'s answer, item 1 is the number with one extra place, and so on. The list ends
-// where no more places would help. It takes and refuses the same arguments as `plan`.
+// where no more places would help. It refuses what `plan` does. Favorites never change the loads,
+// so it takes none.
 pub fn loads_by_extra_places<Job, Thing: Key + Copy + Owned>(
   jobs: [Job],
   needs: fn(Job) -> List<Thing>,

@@ -5,9 +5,14 @@ fn layout_of(places: Str) -> List<Char?> {
   places.char_list().map(c => if c == '.' { none } else { some(c) })
 }
 
-// Describes each job's changes, as in "0:+a 1:-b+c". A "." in `loaded` is an empty place.
-fn changes(jobs: Str, capacity: Size, loaded: Str = "") -> List<Text> {
-  plan(jobs.split(' ').list(), letters, capacity, layout_of(loaded)).steps.map(step => {
+// A "." in `loaded` is an empty place.
+fn plan_words(jobs: Str, capacity: Size, loaded: Str, favorites: Str) -> Plan<Char> {
+  plan(jobs.split(' ').list(), letters, capacity, layout_of(loaded), letters(favorites))
+}
+
+// Describes each job's changes, as in "0:+a 1:-b+c".
+fn changes(jobs: Str, capacity: Size, loaded: Str = "", favorites: Str = "") -> List<Text> {
+  plan_words(jobs, capacity, loaded, favorites).steps.map(step => {
     step.changes
       .map(change => match change.remove {
         some(removed) => "{change.place}:-{removed}+{change.load}"
@@ -80,6 +85,56 @@ test "the next plan can start from what the last one left" {
   expect plan(["bc"], letters, 2, idle.final_layout()).load_count() == 0
 }
 
+test "other things are given up ahead of favorites" {
+  expect changes("c d e", 3, "kwx", "kw") == ["2:-x+c", "2:-c+d", "2:-d+e"]
+  expect plan_words("c d e", 3, "kwx", "kw").final_layout() == layout_of("kwe")
+  expect changes("c d e", 3, "kwx") == ["0:-k+c", "0:-c+d", "0:-d+e"]
+  expect plan_words("c d e", 3, "kwx", "").final_layout() == layout_of("ewx")
+}
+
+test "a favorite may be named twice, or never come up, and empty places are still filled first" {
+  expect changes("ab c d", 2, "", "aaz") == ["0:+a 1:+b", "1:-b+c", "1:-c+d"]
+  expect plan_words("ab c d", 2, "", "aaz").final_layout() == layout_of("ad")
+}
+
+test "a favorite stays if another thing is needed just as soon" {
+  expect changes("c ab", 2, "ab", "a") == ["1:-b+c", "1:-c+b"]
+}
+
+test "a favorite stays even if another thing is needed sooner, when that costs nothing" {
+  expect changes("c x k", 2, "kx", "k") == ["1:-x+c", "1:-c+x", ""]
+  expect changes("c x k", 2, "kx") == ["0:-k+c", "", "0:-c+k"]
+}
+
+test "a favorite goes when the job needs everything else" {
+  expect changes("bc", 2, "kx", "k") == ["1:-x+b 0:-k+c"]
+  expect changes("cx", 2, "kx", "k") == ["0:-k+c"]
+}
+
+test "among favorites the choice is as usual, whatever order they're named in" {
+  favorites = each("wkc", "ckw")
+  expect changes("c", 2, "kw", favorites) == ["0:-k+c"]
+  expect changes("c k", 2, "kw", favorites) == ["1:-w+c", ""]
+}
+
+test "only the first copy of a favorite is one" {
+  expect changes("c", 3, "kkx", "k") == ["1:-k+c"]
+  expect plan_words("c", 3, "kkx", "k").final_layout() == layout_of("kcx")
+}
+
+test "a favorite goes if keeping it would cost a load" {
+  expect changes("c x", 2, "kx", "k") == ["0:-k+c", ""]
+}
+
+test "on a day when keeping favorites would cost a load, they still win ties" {
+  expect changes("c x c x k d", 2, "kx", "k") == ["0:-k+c", "", "", "", "0:-c+k", "1:-x+d"]
+}
+
+test "favorites don't change a refusal" {
+  expect changes("a bcd", 2, "", "a") fails Refusal.too_big(job: 1, needed: 3, capacity: 2)
+  expect changes("abc", 2, "a.b", "b") fails Refusal.no_such_place(place: 2, capacity: 2)
+}
+
 test "loads fall with each extra place, until each thing is loaded at most once" {
   jobs = "a b c d a b e a b c d e".split(' ').list()
   expect loads_by_extra_places(jobs, letters, 1) == [12, 9, 7, 6, 5]
@@ -96,6 +151,12 @@ fn ask(edit asked: List<Int>, job: Int) -> List<Int> {
 test "a plan asks each job for its needs once, in order" {
   var asked = List<Int>()
   _ = plan([3, 1, 2], job => ask(edit asked, job), 1)
+  expect asked == [3, 1, 2]
+}
+
+test "a plan with favorites still asks each job for its needs once" {
+  var asked = List<Int>()
+  _ = plan([3, 1, 2], job => ask(edit asked, job), 2, favorites: [3])
   expect asked == [3, 1, 2]
 }
 

@@ -70,8 +70,8 @@ fn schedules_what_youd_get<Thing: Key + Copy + Owned>(
   spec again = Work.new(relisted.map(things => things), capacity, loaded)
   prove identical(reordered, again)
   prove chosen.plan.start == replanned.start
-  prove replanned.steps == machine.run(again)
-  prove chosen.plan.steps == machine.run(reordered)
+  prove replanned.steps == machine.run(again, [])
+  prove chosen.plan.steps == machine.run(reordered, [])
   prove chosen.plan == replanned
   listed = athand.plan(jobs, things => things, capacity, loaded)
   chosen.plan == replanned and chosen.listed_loads == listed.load_count()

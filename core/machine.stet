@@ -1,5 +1,6 @@
 // Makes a plan by running the jobs on a model of the places. It loads a thing only when a job needs
-// it, and makes room by removing whatever is needed furthest ahead.
+// it, and makes room by removing whatever is needed furthest ahead, or something else if that
+// spares a favorite.
 
 import ../athand { Change, Step }
 import ../lemmas/counting
@@ -25,8 +26,32 @@ type Machine<Thing: Key> {
   claim every place in 0..@full_below { @layout[place] is not none }
   claim every thing, place in @place_of { held_in(@layout, place) == thing }
 
-// Returns a step for each job.
-pub fn run<Thing: Key + Copy + Owned>(work: Work<Thing>) -> List<Step<Thing>> {
+// Returns a step for each job. Other things are given up ahead of favorites, unless that would cost
+// a load. Then favorites only win ties, which never does.
+pub fn run<Thing: Key + Copy + Owned>(work: Work<Thing>, favorites: [Thing]) -> List<Step<Thing>> {
+  claim serves_each_job(work.start, result, work.needs)
+  claim can_be_made(work.start, changes_in(result), work.capacity)
+  claim is_fewest(loads_in(result), work.needs, work.capacity, work.start)
+  claim never panics
+  claim terminates
+
+  named = Set.of(favorites)
+  cheapest = run_once(work, named, ties_only: true)
+  if favorites.is_empty() { return cheapest }
+  favoring = run_once(work, named, ties_only: false)
+  if count_loads(favoring) <= count_loads(cheapest) { favoring } else { cheapest }
+}
+
+// An i128 can't overflow, however many steps there are.
+fn count_loads<Thing: Key>(steps: [Step<Thing>]) -> i128 {
+  steps.sum(step => i128(step.changes.size))
+}
+
+fn run_once<Thing: Key + Copy + Owned>(
+  work: Work<Thing>,
+  favorites: Set<Thing>,
+  ties_only: Bool,
+) -> List<Step<Thing>> {
   claim serves_each_job(work.start, result, work.needs)
   claim can_be_made(work.start, changes_in(result), work.capacity)
   claim is_fewest(loads_in(result), work.needs, work.capacity, work.start)
@@ -35,7 +60,7 @@ pub fn run<Thing: Key + Copy + Owned>(work: Work<Thing>) -> List<Step<Thing>> {
   claim terminates
 
   ahead = Lookahead.new(work.needs)
-  var machine = Machine.new(work, ahead.first), steps = List<Step<Thing>>()
+  var machine = Machine.new(work, favorites, ahead.first), steps = List<Step<Thing>>()
   proof fewest.at_start(work, machine.place_of)
   for job, things in work.needs {
     // The machine shows where the steps so far lead, and those keep each of the claims above.
@@ -57,7 +82,7 @@ pub fn run<Thing: Key + Copy + Owned>(work: Work<Thing>) -> List<Step<Thing>> {
 
       if machine.place_of.has(thing) { continue }
       spec before = machine.place_of
-      change = machine.load(work, job, thing)
+      change = machine.load(work, favorites, ties_only, job, thing)
       proof fewest.after_swap(work, job, before, loads, machine.place_of, change)
       changes.push(change)
     }
@@ -70,9 +95,11 @@ pub fn run<Thing: Key + Copy + Owned>(work: Work<Thing>) -> List<Step<Thing>> {
   steps
 }
 
-// If several places start with the same thing, jobs use the first, and the rest are never needed.
+// If several places start with the same thing, jobs use the first. The rest are never needed, and
+// aren't favorites.
 fn Machine.new<Thing: Key + Copy + Owned>(
   work: Work<Thing>,
+  favorites: Set<Thing>,
   first_need: Map<Thing, Size>,
 ) -> Machine<Thing> {
   proved require every thing: Thing {
@@ -84,16 +111,18 @@ fn Machine.new<Thing: Key + Copy + Owned>(
 
   never_again = Size(work.needs.size)
   var place_of = Map<Thing, Size>(), due = List.filled(work.start.size, never_again)
+  var is_favorite = List.filled(work.start.size, false)
   for place, held in work.start {
     invariant is_ranked(work.start, place_of, due, work.needs, 0)
 
     if held is some(thing) and not place_of.has(thing) {
       place_of[thing] = place
       due[place] = first_need.get(thing) else never_again
+      is_favorite[place] = favorites.has(thing)
     }
   }
 
-  ranking = Ranking.new(due, List.filled(work.start.size, false))
+  ranking = Ranking.new(due, is_favorite)
   Machine { capacity: work.capacity, layout: work.start, place_of, ranking }
 }
 
@@ -101,6 +130,8 @@ fn Machine.new<Thing: Key + Copy + Owned>(
 fn Machine.load<Thing: Key + Copy + Owned>(
   edit self,
   work: Work<Thing>,
+  favorites: Set<Thing>,
+  ties_only: Bool,
   job: Size,
   thing: Thing,
 ) -> Change<Thing> {
@@ -122,7 +153,7 @@ fn Machine.load<Thing: Key + Copy + Owned>(
 
   // The job fits and needs something, so there's at least one place.
   proof counting.subset_is_no_larger([thing], SpecSet.of(work.needs[job]).keys())
-  place = @choose_place()
+  place = @choose_place(job, ties_only)
   proof if held_in(@layout, place) is some(held) and @place_of.get(held) == place {
     furthest_can_go(self, work, job, held)
   }
@@ -131,11 +162,12 @@ fn Machine.load<Thing: Key + Copy + Owned>(
     furthest_is_sparing(self, work, job, Change { place, remove: held, load: thing })
   }
 
+  is_favorite = favorites.has(thing)
   if place == @layout.size {
     @layout.push(none)
-    @ranking.push(job, false)
+    @ranking.push(job, is_favorite)
   } else {
-    @ranking.set(place, job, false)
+    @ranking.set(place, job, is_favorite)
   }
 
   remove = replace(edit @layout[place], some(thing))
@@ -147,9 +179,10 @@ fn Machine.load<Thing: Key + Copy + Owned>(
   Change { place, remove, load: thing }
 }
 
-// Returns the lowest empty place, or else the one whose thing is needed furthest ahead. That's
-// never one of the current job's needs, since those are due sooner than anything else.
-fn Machine.choose_place(edit self) -> Size {
+// Returns the lowest empty place, or else the one whose thing is needed furthest ahead among the
+// favorites or among the others. That's never one of the current job's needs, since those are due
+// sooner than anything else.
+fn Machine.choose_place(edit self, job: Size, ties_only: Bool) -> Size {
   proved require @capacity > 0
   claim @capacity == old @capacity and @ranking.due == old @ranking.due
   claim identical(@layout, old @layout) and identical(@place_of, old @place_of)
@@ -158,7 +191,12 @@ fn Machine.choose_place(edit self) -> Size {
 
   while @full_below < @layout.size and @layout[@full_below] is not none { @full_below += 1 }
   if @full_below < @capacity { return @full_below }
-  @ranking.furthest(is_favorite: false) else panic("there's a place")
+  other = @ranking.furthest(is_favorite: false)
+  favorite = @ranking.furthest(is_favorite: true) else return other else panic("there's a place")
+  place = other else return favorite
+  due = @ranking.due[place]
+  spares_the_favorite = if ties_only { due >= @ranking.due[favorite] } else { due > job }
+  if spares_the_favorite { place } else { favorite }
 }
 
 // Returns where each of a job's needs is, and ranks those places by when they're needed next.

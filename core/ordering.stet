@@ -82,7 +82,7 @@ fn consider<Thing: Key + Copy + Owned>(
 }
 
 fn plan_of<Thing: Key + Copy + Owned>(work: Work<Thing>) -> Plan<Thing> {
-  Plan { start: work.start, steps: machine.run(work) }
+  Plan { start: work.start, steps: machine.run(work, []) }
 }
 
 // Whether a schedule keeps the conditions, has its order's plan, and only differs from a list that
