@@ -34,32 +34,70 @@ fn next_need(jobs: [List<Int>], from: Size, thing: Int) -> Int {
   jobs[from..].find_where(job => job.has(thing)) else jobs.size
 }
 
-// The lowest empty place, or else the lowest of those whose things are needed furthest ahead. Any
-// copy of a thing after its first is a spare, and is never needed.
-fn place_to_fill(places: [Int?], jobs: [List<Int>], job: Size) -> Int? {
+// With `ties_only`, a favorite only outlasts things that are needed just as far ahead.
+data Wishes { favorites: List<Int>, ties_only: Bool }
+
+// The lowest empty place, or else the lowest of those that are first to go. Any copy of a thing
+// after its first is a spare, which is never needed and isn't a favorite.
+fn place_to_fill(places: [Int?], jobs: [List<Int>], job: Size, wishes: Wishes) -> Int? {
   if places.find(none) is some(empty) { return empty }
   things = places.filter_map(held => held)
-  due = List.filled_by(things.size, place => {
-    if things[..place].has(things[place]) { jobs.size } else { next_need(jobs, job, things[place]) }
+  ranks = List.filled_by(things.size, place => {
+    is_spare = things[..place].has(things[place])
+    due = if is_spare { jobs.size } else { next_need(jobs, job, things[place]) }
+    is_idle = is_spare or not jobs[job].has(things[place])
+    is_ordinary = is_spare or not wishes.favorites.has(things[place])
+    if wishes.ties_only {
+      (is_idle, due, Int(is_ordinary))
+    } else {
+      (is_idle, Int(is_ordinary), due)
+    }
   })
 
-  due.find(try due.max())
+  ranks.find(try ranks.max())
+}
+
+// Favorites come first, unless a day of that makes more than the fewest loads.
+fn wishes_to_keep(jobs: [List<Int>], capacity: Size, loaded: [Int?], favorites: [Int]) -> Wishes {
+  firm = Wishes { favorites, ties_only: false }
+  var places = List.filled_by(capacity, place => loaded.get(place) else none), loads = 0
+  for job, things in jobs {
+    for thing in things {
+      if places.has(thing) { continue }
+      place = place_to_fill(places, jobs, job, firm) else panic("the job fits")
+      places[place] = thing
+      loads += 1
+    }
+  }
+
+  Wishes { favorites, ties_only: loads > fewest_by_search(jobs, capacity, loaded) }
 }
 
 // Follows a plan as an operator would, and returns how many loads that took.
-fn carry_out(plan: Plan<Int>, jobs: [List<Int>], capacity: Size, loaded: [Int?]) -> Int {
+fn carry_out(
+  plan: Plan<Int>,
+  jobs: [List<Int>],
+  capacity: Size,
+  loaded: [Int?],
+  wishes: Wishes,
+) -> Int {
   var places = List.filled_by(capacity, place => loaded.get(place) else none), loads = 0
   expect plan.steps.size == jobs.size
   for job, step in plan.steps {
     for change in step.changes {
       expect change.place < capacity and places[change.place] == change.remove
       expect jobs[job].has(change.load) and not places.has(change.load)
-      expect change.place == place_to_fill(places, jobs, job)
+      expect change.place == place_to_fill(places, jobs, job, wishes)
       if change.remove is some(removed) {
         expect not places.has(none)
         is_spare = places.count(held => held == removed) > 1
         due = next_need(jobs, job, removed)
-        expect is_spare or places.filter_map(held => held).all(x => next_need(jobs, job, x) <= due)
+        is_favorite = wishes.favorites.has(removed)
+        rivals = places
+          .filter_map(held => held)
+          .filter(x => wishes.ties_only or wishes.favorites.has(x) == is_favorite)
+
+        expect is_spare or rivals.all(x => next_need(jobs, job, x) <= due)
       }
 
       places[change.place] = change.load
@@ -77,10 +115,17 @@ fn carry_out(plan: Plan<Int>, jobs: [List<Int>], capacity: Size, loaded: [Int?])
   loads
 }
 
-fn check(jobs: [List<Int>], capacity: Size, loaded: [Int?]) {
-  plan = athand.plan(jobs, itself, capacity, loaded)
-  expect carry_out(plan, jobs, capacity, loaded) == plan.load_count()
+fn check_plan(jobs: [List<Int>], capacity: Size, loaded: [Int?], favorites: [Int]) {
+  plan = athand.plan(jobs, itself, capacity, loaded, favorites)
+  wishes = wishes_to_keep(jobs, capacity, loaded, favorites)
+  expect carry_out(plan, jobs, capacity, loaded, wishes) == plan.load_count()
   expect plan.load_count() == fewest_by_search(jobs, capacity, loaded)
+  expect plan == athand.plan(jobs, itself, capacity, loaded, favorites.reversed() + favorites)
+}
+
+fn check(jobs: [List<Int>], capacity: Size, loaded: [Int?], favorites: [Int]) {
+  check_plan(jobs, capacity, loaded, [])
+  check_plan(jobs, capacity, loaded, favorites)
 
   falling = athand.loads_by_extra_places(jobs, itself, capacity, loaded)
   for extra, loads in falling {
@@ -91,7 +136,14 @@ fn check(jobs: [List<Int>], capacity: Size, loaded: [Int?]) {
   expect falling.last() == fewest_by_search(jobs, 6, loaded)
 }
 
-fn check_refused(jobs: [List<Int>], capacity: Size, loaded: [Int?], expected: Refusal) {
+fn check_refused(
+  jobs: [List<Int>],
+  capacity: Size,
+  loaded: [Int?],
+  favorites: [Int],
+  expected: Refusal,
+) {
+  expect athand.plan(jobs, itself, capacity, loaded, favorites) fails expected
   expect athand.plan(jobs, itself, capacity, loaded) fails expected
   expect athand.loads_by_extra_places(jobs, itself, capacity, loaded) fails expected
 }
@@ -100,12 +152,14 @@ test "any input gets the best plan, or the right refusal" (
   given_jobs: List<List<Thing>>,
   capacity: Capacity,
   given_loaded: List<Thing?>,
+  given_favorites: List<Thing>,
 ) {
+  favorites = given_favorites.map(thing => Int(thing))
   jobs = given_jobs.map(job => job.map(thing => Int(thing)))
   loaded = given_loaded.map(held => held.map(thing => Int(thing)))
   for place, held in loaded {
     if held is not none and place >= capacity {
-      check_refused(jobs, capacity, loaded, Refusal.no_such_place(place, capacity))
+      check_refused(jobs, capacity, loaded, favorites, Refusal.no_such_place(place, capacity))
       return
     }
   }
@@ -113,17 +167,17 @@ test "any input gets the best plan, or the right refusal" (
   for job, things in jobs {
     needed = size_of(bits(things))
     if needed > capacity {
-      check_refused(jobs, capacity, loaded, Refusal.too_big(job, needed, capacity))
+      check_refused(jobs, capacity, loaded, favorites, Refusal.too_big(job, needed, capacity))
       return
     }
   }
 
-  check(jobs, capacity, loaded)
+  check(jobs, capacity, loaded, favorites)
 }
 
 // Generated inputs are often refused, so this makes long days that fit and are short of places.
 test "a busy day gets the best plan" {
-  var rng = random.new(1)
+  var rng = random.new(1), picker = random.new(3)
   for _ in 0..300 {
     capacity = 1 + rng.below(5)
     jobs = List.filled_by(rng.below(30), _ => {
@@ -134,8 +188,26 @@ test "a busy day gets the best plan" {
       if rng.below(4) == 0 { none } else { some(Int(rng.below(6))) }
     })
 
-    check(jobs, capacity, loaded)
+    check(jobs, capacity, loaded, List.filled_by(picker.below(5), _ => Int(picker.below(7))))
   }
+}
+
+// On a long day, putting favorites first nearly always costs a load. On these it often doesn't.
+test "a short day keeps its favorites, unless that costs a load" {
+  var rng = random.new(4), clashes = 0
+  for _ in 0..1_000 {
+    capacity = 2 + rng.below(3)
+    jobs = List.filled_by(3 + rng.below(6), _ => {
+      List.filled_by(1 + rng.below(capacity - 1), _ => Int(rng.below(6)))
+    })
+
+    loaded = List.filled_by(capacity, _ => some(Int(rng.below(6))))
+    favorites = List.filled_by(1 + rng.below(3), _ => Int(rng.below(6)))
+    check_plan(jobs, capacity, loaded, favorites)
+    clashes += Int(wishes_to_keep(jobs, capacity, loaded, favorites).ties_only)
+  }
+
+  expect 100 < clashes < 900
 }
 
 // These are too large to search, and take the binary search for savings several levels deep.

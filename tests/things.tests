@@ -8,12 +8,21 @@ type Thing = Size where it < 4
 type Job = List<Thing> where it.size <= 3
 type Layout = List<Thing?> where it.size <= 3
 
-// Runs the same work on numbers and on the things that they stand for.
-fn check_alike<Other: Key + Copy + Owned>(things: [Other], jobs: [Job], loaded: Layout) {
-  other_jobs = jobs.map(job => job.map(number => things[number]))
-  other_loaded = loaded.map(held => held.map(number => things[number]))
-  plan = athand.plan(jobs, job => job, 3, loaded)
-  other_plan = athand.plan(other_jobs, job => job, 3, other_loaded)
+fn check_plans_alike<Other: Key + Copy + Owned>(
+  things: [Other],
+  jobs: [Job],
+  loaded: Layout,
+  favorites: [Thing],
+) {
+  plan = athand.plan(jobs, job => job, 3, loaded, favorites)
+  other_plan = athand.plan(
+    jobs,
+    job => job.map(number => things[number]),
+    3,
+    loaded.map(held => held.map(number => things[number])),
+    favorites.map(number => things[number]),
+  )
+
   expect other_plan.steps == plan.steps.map(step => Step {
     changes: step.changes.map(change => Change {
       place: change.place,
@@ -25,7 +34,14 @@ fn check_alike<Other: Key + Copy + Owned>(things: [Other], jobs: [Job], loaded: 
 
   expect other_plan.final_layout()
     == plan.final_layout().map(held => held.map(number => things[number]))
+}
 
+// Runs the same work on numbers and on the things that they stand for.
+fn check_alike<Other: Key + Copy + Owned>(things: [Other], jobs: [Job], loaded: Layout) {
+  other_jobs = jobs.map(job => job.map(number => things[number]))
+  other_loaded = loaded.map(held => held.map(number => things[number]))
+  check_plans_alike(things, jobs, loaded, [])
+  check_plans_alike(things, jobs, loaded, [0, 2])
   expect athand.loads_by_extra_places(other_jobs, job => job, 3, other_loaded)
     == athand.loads_by_extra_places(jobs, job => job, 3, loaded)
 
