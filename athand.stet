@@ -160,7 +160,7 @@ pub fn loads_by_extra_places<Job, Thing: Key + Copy + Owned>(
 // Chooses an order for the jobs that keeps the conditions and takes few loads, and plans it.
 // Conditions name jobs by their positions in `jobs`. `needs` is called once for each job, in the
 // order that they're listed. With up to 8 jobs no order is better, and with up to 60 no move of a
-// single job is.
+// single job is. `favorites` are as for `plan`, and play no part in choosing the order.
 pub fn schedule<Job, Thing: Key + Copy + Owned>(
   jobs: [Job],
   needs: fn(Job) -> List<Thing>,
@@ -168,6 +168,7 @@ pub fn schedule<Job, Thing: Key + Copy + Owned>(
   loaded: [Thing?] = [],
   befores: [Before] = [],
   rushes: [Rush] = [],
+  favorites: [Thing] = [],
 ) -> Schedule<Thing> fails Refusal | Conflict {
   spec wanted = jobs.map(needs)
 
@@ -193,7 +194,12 @@ pub fn schedule<Job, Thing: Key + Copy + Owned>(
   claim terminates
 
   checked = Work.new(jobs.map(needs), capacity, loaded)
-  ordering.choose(checked, Conditions.new(jobs.size, befores, rushes))
+  var chosen = ordering.choose(checked, Conditions.new(jobs.size, befores, rushes))
+  if not favorites.is_empty() {
+    chosen.plan.steps = machine.run(checked.reordered(chosen.order), favorites)
+  }
+
+  chosen
 }
 
 pub fn Plan.load_count<Thing: Key>(self) -> Int {

@@ -11,12 +11,12 @@ data Day {
   rushes: List<Rush>,
 }
 
-fn Day.schedule(self) -> athand.Schedule<Int> {
-  athand.schedule(@jobs, job => job, @capacity, @loaded, @befores, @rushes)
+fn Day.schedule(self, favorites: [Int] = []) -> athand.Schedule<Int> {
+  athand.schedule(@jobs, job => job, @capacity, @loaded, @befores, @rushes, favorites)
 }
 
-fn Day.plan(self, order: [Size]) -> Plan<Int> {
-  athand.plan(order.map(job => @jobs[job]), job => job, @capacity, @loaded)
+fn Day.plan(self, order: [Size], favorites: [Int] = []) -> Plan<Int> {
+  athand.plan(order.map(job => @jobs[job]), job => job, @capacity, @loaded, favorites)
 }
 
 fn Day.listed(self) -> List<Size> { List.filled_by(@jobs.size, job => Size(job)) }
@@ -209,6 +209,25 @@ test "a long list keeps its conditions, and never gets more loads" {
     day.add_conditions(edit rng)
     _ = day.check()
   }
+}
+
+test "favorites change a chosen order's plan as they would any plan, and nothing else" {
+  var rng = random.new(7), changed = 0
+  for count in List.filled_by(200, round => round % 8) + [9, 12, 61] {
+    var day = random_day(edit rng, count)
+    day.add_conditions(edit rng)
+
+    // Favorites only matter on a full machine, so this fills it with things that aren't needed.
+    while day.loaded.size < day.capacity { day.loaded.push(-1 - day.loaded.size) }
+    favorites = List.filled_by(1 + rng.below(6), _ => rng.below(10) - 5)
+    plain = day.schedule()
+    favoring = day.schedule(favorites)
+    expect favoring == athand.Schedule { ..plain, plan: day.plan(plain.order, favorites) }
+    expect favoring.plan.load_count() == plain.plan.load_count()
+    changed += Int(favoring != plain)
+  }
+
+  expect changed >= 10
 }
 
 test "a long list that hides a perfect order comes close to it" {

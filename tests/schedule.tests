@@ -7,6 +7,7 @@ fn schedule(
   loaded: Str = "",
   befores: [(Int, Int)] = [],
   rushes: [(Int, Int)] = [],
+  favorites: Str = "",
 ) -> Schedule<Char> {
   athand.schedule(
     jobs.words().list(),
@@ -15,6 +16,7 @@ fn schedule(
     loaded.char_list().map(thing => some(thing)),
     befores.map(((first, then)) => Before { first, then }),
     rushes.map(((job, within)) => Rush { job, within }),
+    favorites.char_list(),
   )
 }
 
@@ -87,6 +89,27 @@ test "befores can leave only one order" {
     == ([0, 1, 2, 3], 8, 8)
 
   expect outcome(schedule("a b a", 1, befores: [(2, 0), (0, 1), (2, 0)])) == ([2, 0, 1], 2, 3)
+}
+
+test "the plan for a chosen order keeps favorites" {
+  chosen = schedule("a b", 2, "kx", [(1, 0)], favorites: "k")
+  expect outcome(chosen) == ([1, 0], 2, 2)
+  expect chosen.plan.steps.map(step => step.changes) == [
+    [Change { place: 1, remove: 'x', load: 'b' }],
+    [Change { place: 1, remove: 'b', load: 'a' }],
+  ]
+
+  expect chosen.plan.final_layout() == [some('k'), some('a')]
+}
+
+test "an order isn't changed to leave a favorite on" {
+  chosen = schedule("k a", 1, favorites: "k")
+  expect chosen.order == [0, 1] and chosen.plan.final_layout() == [some('a')]
+}
+
+test "favorites don't change a refusal or a conflict" {
+  expect schedule("a bcd", 2, favorites: "a") fails Refusal.too_big(job: 1, needed: 3, capacity: 2)
+  expect schedule("a b", 2, befores: [(1, 1)], favorites: "abc") fails Conflict.circle([1])
 }
 
 test "no jobs give an empty order" { expect outcome(schedule("", 2)) == ([], 0, 0) }
