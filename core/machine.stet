@@ -69,26 +69,33 @@ fn run_once<Thing: Key + Copy + Owned>(
     invariant is_unbeaten(work, job, machine.place_of, loads_in(steps))
     invariant gives_up_the_furthest(work.start, steps, work.needs, work.capacity)
 
-    var changes = List<Change<Thing>>()
+    var changes = List<Change<Thing>>(), places = List<Size>()
+    places.reserve(things.size)
     for at, thing in things {
       spec loads = loads_in(steps) + changes.size
 
       // The same holds partway through a job, and the needs that it has loaded stay loaded.
       invariant machine.is_at(work, job)
       invariant machine.follows(work.start, changes_in(steps) + changes)
-      invariant every i in 0..at { machine.place_of.has(things[i]) }
+      invariant places.size == at
+      invariant every i in 0..at { machine.place_of.get(things[i]) == places[i] }
       invariant is_unbeaten(work, job, machine.place_of, loads)
       invariant are_sparing(work.start, changes_in(steps), changes, work.needs, job, work.capacity)
 
-      if machine.place_of.has(thing) { continue }
+      if machine.place_of.get(thing) is some(place) {
+        places.push(place)
+        continue
+      }
+
       spec before = machine.place_of
       change = machine.load(work, favorites, ties_only, job, thing)
       proof fewest.after_swap(work, job, before, loads, machine.place_of, change)
+      places.push(change.place)
       changes.push(change)
     }
 
     proof fewest.after_job(work, job, machine.place_of, loads_in(steps) + changes.size)
-    places = machine.finish(work, job, ahead.next[job])
+    machine.finish(work, job, places, ahead.next[job])
     steps.push(Step { changes, places })
   }
 
@@ -140,13 +147,13 @@ fn Machine.load<Thing: Key + Copy + Owned>(
   claim @is_at(work, job) and is_best_swap(work, job, old @place_of, @place_of, result)
   claim result.place < @capacity and result.remove == held_in(old @layout, result.place)
   claim is_sparing(old @layout, [], result, work.needs, job, work.capacity)
-  claim result.load == thing and held_in(@layout, result.place) == thing
+  claim result.load == thing and @place_of.get(thing) == result.place
   claim every other: Size {
     other == result.place or held_in(@layout, other) == held_in(old @layout, other)
   }
 
   claim every other in work.needs[job] {
-    if (old @place_of).has(other) { @place_of.has(other) }
+    if (old @place_of).get(other) is some(place) { @place_of.get(other) == place }
   }
 
   proof swaps.keeps_the_jobs_needs(work, job, @place_of, thing)
@@ -171,8 +178,8 @@ fn Machine.load<Thing: Key + Copy + Owned>(
   }
 
   remove = replace(edit @layout[place], some(thing))
-  if remove is some(removed) and @place_of.get(removed) == place {
-    _ = @place_of.swap_remove(removed)
+  if remove is some(removed) and @place_of.swap_remove(removed) is some(first) and first != place {
+    @place_of[removed] = first  // It was only a spare. Those are rare, so this saves a lookup.
   }
 
   @place_of[thing] = place
@@ -199,16 +206,14 @@ fn Machine.choose_place(edit self, job: Size, ties_only: Bool) -> Size {
   if spares_the_favorite { place } else { favorite }
 }
 
-// Returns where each of a job's needs is, and ranks those places by when they're needed next.
-fn Machine.finish(edit self, work: Work<Thing>, job: Size, next: [Size]) -> List<Size> {
+// Ranks the places of a job's needs by when they're needed next.
+fn Machine.finish(edit self, work: Work<Thing>, job: Size, places: [Size], next: [Size]) {
   proved require are_next_needs(work.needs, job, next) and @is_at(work, job)
-  proved require every thing in work.needs[job] { @place_of.has(thing) }
+  proved require places.size == next.size
+  proved require every i, thing in work.needs[job] { @place_of.get(thing) == places[i] }
   claim @is_at(work, job + 1)
   claim identical(@layout, old @layout) and identical(@place_of, old @place_of)
-  claim result.size == work.needs[job].size
-  claim every i, thing in work.needs[job] { held_in(@layout, result[i]) == thing }
 
-  places = work.needs[job].map(thing => @place_of[thing])
   for at, place in places {
     invariant @ranking.due.size == @layout.size
     invariant every i in 0..at { @ranking.due[places[i]] == next[i] }
@@ -218,8 +223,6 @@ fn Machine.finish(edit self, work: Work<Thing>, job: Size, next: [Size]) -> List
 
     @ranking.set(place, next[at], @ranking.is_favorite[place])
   }
-
-  places
 }
 
 // The rest is only for the proofs.

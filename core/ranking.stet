@@ -47,7 +47,7 @@ pub fn Ranking.new(take due: List<Size>, take is_favorite: List<Bool>) -> Rankin
 }
 
 // Adds a place after the last one.
-pub fn Ranking.push(edit self, due: Size, is_favorite: Bool) {
+pub inline fn Ranking.push(edit self, due: Size, is_favorite: Bool) {
   claim @due == old @due + [due] and @is_favorite == old @is_favorite + [is_favorite]
 
   edit entries = if is_favorite { @favorites } else { @others }
@@ -56,7 +56,7 @@ pub fn Ranking.push(edit self, due: Size, is_favorite: Bool) {
   @is_favorite.push(is_favorite)
 }
 
-pub fn Ranking.set(edit self, place: Size, due: Size, is_favorite: Bool) {
+pub inline fn Ranking.set(edit self, place: Size, due: Size, is_favorite: Bool) {
   require place < @due.size
   claim @due == (old @due).with_item_at(place, due)
   claim @is_favorite == (old @is_favorite).with_item_at(place, is_favorite)
@@ -72,7 +72,7 @@ pub fn Ranking.set(edit self, place: Size, due: Size, is_favorite: Bool) {
 
 // Looks at the places that hold favorites, or else at the others, and returns the one whose thing
 // is needed furthest ahead, or the lowest of them if there's a tie.
-pub fn Ranking.furthest(edit self, is_favorite: Bool) -> Size? {
+pub inline fn Ranking.furthest(edit self, is_favorite: Bool) -> Size? {
   claim @due == old @due and @is_favorite == old @is_favorite
   claim match result {
     some(place) => @is_furthest(place) and @is_favorite[place] == is_favorite
