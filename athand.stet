@@ -18,7 +18,7 @@ import ./lemmas/replaying
 import ./lemmas/rivals
 import ./rules {
   all_fits, as_listed, can_be_kept, is_the_conflict, keeps_conditions, can_be_made, changes_in,
-  gives_up_the_furthest, is_fewest, is_layout_after, is_table_of_loads, is_the_reason, is_workable,
+  spares_favorites, is_fewest, is_layout_after, is_table_of_loads, is_the_reason, is_workable,
   loads_in, serves_each_job,
 }
 
@@ -119,8 +119,9 @@ pub fn plan<Job, Thing: Key + Copy + Owned>(
     }
   }
 
-  claim if succeeds and favorites.is_empty() {
-    gives_up_the_furthest(result.start, result.steps, wanted, capacity)
+  // With no favorites, this says that it always gives up what's needed furthest ahead.
+  claim if succeeds {
+    spares_favorites(result.start, result.steps, wanted, capacity, Set.of(favorites))
   }
 
   claim if succeeds { result.start == loaded[..min(loaded.size, capacity)] }
@@ -195,10 +196,7 @@ pub fn schedule<Job, Thing: Key + Copy + Owned>(
 
   checked = Work.new(jobs.map(needs), capacity, loaded)
   var chosen = ordering.choose(checked, Conditions.new(jobs.size, befores, rushes))
-  if not favorites.is_empty() {
-    chosen.plan.steps = machine.run(checked.reordered(chosen.order), favorites)
-  }
-
+  if not favorites.is_empty() { ordering.replan(edit chosen, checked, favorites) }
   chosen
 }
 

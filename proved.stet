@@ -14,6 +14,7 @@ fn seen_during<Thing: Key + Copy + Owned>(
   jobs: [List<Thing>],
   capacity: Size,
   loaded: [Thing?],
+  favorites: [Thing],
   job: Size,
 ) -> List<Thing?> {
   require job < jobs.size
@@ -21,7 +22,7 @@ fn seen_during<Thing: Key + Copy + Owned>(
     is_within(result, capacity) and every thing in jobs[job] { result.has(thing) }
   }
 
-  plan = athand.plan(jobs, things => things, capacity, loaded)
+  plan = athand.plan(jobs, things => things, capacity, loaded, favorites)
   spec done = changes_in(plan.steps[..job + 1])
   spec more = changes_in(plan.steps[job + 1..])
   proof replaying.stays_within(plan.start, done, more, capacity)
@@ -34,6 +35,7 @@ fn shows_what_youd_get<Thing: Key + Copy + Owned>(
   jobs: [List<Thing>],
   capacity: Size,
   loaded: [Thing?],
+  favorites: [Thing],
   places: Size,
 ) -> Bool {
   require places >= capacity
@@ -41,7 +43,7 @@ fn shows_what_youd_get<Thing: Key + Copy + Owned>(
   claim if succeeds { result }
 
   shown = athand.loads_by_extra_places(jobs, things => things, capacity, loaded)
-  plan = athand.plan(jobs, things => things, places, loaded)
+  plan = athand.plan(jobs, things => things, places, loaded, favorites)
   spec start = loaded[..min(loaded.size, capacity)]
   spec wanted = jobs.map(things => things)
   proof rivals.include_plan(plan.start, plan.steps, wanted, places)
@@ -55,69 +57,110 @@ fn schedules_what_youd_get<Thing: Key + Copy + Owned>(
   jobs: [List<Thing>],
   capacity: Size,
   loaded: [Thing?],
+  favorites: [Thing],
   befores: [Before],
   rushes: [Rush],
 ) -> Bool {
   claim succeeds == (all_fits(jobs, capacity, loaded) and can_be_kept(jobs.size, befores, rushes))
   claim if succeeds { result }
 
-  chosen = athand.schedule(jobs, things => things, capacity, loaded, befores, rushes)
+  chosen = athand.schedule(jobs, things => things, capacity, loaded, befores, rushes, favorites)
   relisted = chosen.order.map(job => jobs[job])
-  replanned = athand.plan(relisted, things => things, capacity, loaded)
+  replanned = athand.plan(relisted, things => things, capacity, loaded, favorites)
   spec wanted = jobs.map(things => things)
   prove relisted.map(things => things) == chosen.order.map(job => wanted[job])
   spec reordered = Work.new(wanted, capacity, loaded).reordered(chosen.order)
   spec again = Work.new(relisted.map(things => things), capacity, loaded)
   prove identical(reordered, again)
   prove chosen.plan.start == replanned.start
-  prove replanned.steps == machine.run(again, [])
-  prove chosen.plan.steps == machine.run(reordered, [])
+  prove replanned.steps == machine.run(again, favorites)
+  prove chosen.plan.steps == machine.run(reordered, favorites)
   prove chosen.plan == replanned
   listed = athand.plan(jobs, things => things, capacity, loaded)
   chosen.plan == replanned and chosen.listed_loads == listed.load_count()
+}
+
+// Whether a plan with favorites makes just as many loads as one without.
+fn favorites_cost_nothing<Thing: Key + Copy + Owned>(
+  jobs: [List<Thing>],
+  capacity: Size,
+  loaded: [Thing?],
+  favorites: [Thing],
+) -> Bool {
+  claim succeeds == all_fits(jobs, capacity, loaded)
+  claim if succeeds { result }
+
+  plain = athand.plan(jobs, things => things, capacity, loaded)
+  favoring = athand.plan(jobs, things => things, capacity, loaded, favorites)
+  spec wanted = jobs.map(things => things)
+  proof rivals.include_plan(plain.start, plain.steps, wanted, capacity)
+  proof rivals.include_plan(favoring.start, favoring.steps, wanted, capacity)
+  favoring.load_count() == plain.load_count()
+}
+
+// Whether the order that's chosen with favorites is the one that's chosen without.
+fn favorites_leave_the_order<Thing: Key + Copy + Owned>(
+  jobs: [List<Thing>],
+  capacity: Size,
+  loaded: [Thing?],
+  favorites: [Thing],
+  befores: [Before],
+  rushes: [Rush],
+) -> Bool {
+  claim if succeeds { result }
+
+  plain = athand.schedule(jobs, things => things, capacity, loaded, befores, rushes)
+  favoring = athand.schedule(jobs, things => things, capacity, loaded, befores, rushes, favorites)
+  favoring.order == plain.order
 }
 
 pub fn with_texts(
   jobs: [List<Text>],
   capacity: Size,
   loaded: [Text?],
+  favorites: [Text],
   befores: [Before],
   rushes: [Rush],
 ) fails Refusal | Conflict {
-  use_every_call(jobs, capacity, loaded, befores, rushes)
+  use_every_call(jobs, capacity, loaded, favorites, befores, rushes)
 }
 
 pub fn with_ints(
   jobs: [List<Int>],
   capacity: Size,
   loaded: [Int?],
+  favorites: [Int],
   befores: [Before],
   rushes: [Rush],
 ) fails Refusal | Conflict {
-  use_every_call(jobs, capacity, loaded, befores, rushes)
+  use_every_call(jobs, capacity, loaded, favorites, befores, rushes)
 }
 
 pub fn with_records(
   jobs: [List<Thread>],
   capacity: Size,
   loaded: [Thread?],
+  favorites: [Thread],
   befores: [Before],
   rushes: [Rush],
 ) fails Refusal | Conflict {
-  use_every_call(jobs, capacity, loaded, befores, rushes)
+  use_every_call(jobs, capacity, loaded, favorites, befores, rushes)
 }
 
 fn use_every_call<Thing: Key + Copy + Owned>(
   jobs: [List<Thing>],
   capacity: Size,
   loaded: [Thing?],
+  favorites: [Thing],
   befores: [Before],
   rushes: [Rush],
 ) {
-  plan = athand.plan(jobs, things => things, capacity, loaded)
+  plan = athand.plan(jobs, things => things, capacity, loaded, favorites)
   _ = plan.load_count()
   _ = plan.final_layout()
-  for job in 0..plan.steps.size { _ = seen_during(jobs, capacity, loaded, job) }
-  _ = shows_what_youd_get(jobs, capacity, loaded, capacity)
-  _ = schedules_what_youd_get(jobs, capacity, loaded, befores, rushes)
+  for job in 0..plan.steps.size { _ = seen_during(jobs, capacity, loaded, favorites, job) }
+  _ = shows_what_youd_get(jobs, capacity, loaded, favorites, capacity)
+  _ = schedules_what_youd_get(jobs, capacity, loaded, favorites, befores, rushes)
+  _ = favorites_cost_nothing(jobs, capacity, loaded, favorites)
+  _ = favorites_leave_the_order(jobs, capacity, loaded, favorites, befores, rushes)
 }

@@ -129,9 +129,28 @@ pub spec fn serves_each_job<Thing: Key>(
   }
 }
 
-// Whether a change loads one of this job's needs, and only gives up what's needed furthest ahead.
-// `earlier` has the changes that come before it. Nothing is removed while a place is empty.
-// Removing a thing that another place holds too doesn't count as giving it up.
+// Whether one thing may be given up while another stays. What's needed furthest ahead goes first,
+// except that a favorite outlasts the other things that this job doesn't need. With `ties_only`, it
+// just outlasts those that are needed equally far ahead.
+pub spec fn may_go_first<Thing: Key>(
+  removed: Thing,
+  kept: Thing,
+  needs: [List<Thing>],
+  job: Size,
+  favorites: Set<Thing>,
+  ties_only: Bool,
+) -> Bool {
+  removed_due = next_need(needs, job, removed)
+  kept_due = next_need(needs, job, kept)
+  if favorites.has(removed) == favorites.has(kept) { return kept_due <= removed_due }
+  if favorites.has(kept) { return not ties_only or kept_due <= removed_due }
+  if ties_only { kept_due < removed_due } else { kept_due == job }
+}
+
+// Whether a change loads one of this job's needs that's missing, and only gives up what may go
+// first. `earlier` has the changes that come before it. Nothing is removed while a place is empty.
+// Removing a thing that another place holds too doesn't count as giving it up. While there's such a
+// spare, no favorite is given up, and nor is anything that's needed again.
 pub spec fn is_sparing<Thing: Key>(
   start: [Thing?],
   earlier: [Change<Thing>],
@@ -139,17 +158,28 @@ pub spec fn is_sparing<Thing: Key>(
   needs: [List<Thing>],
   job: Size,
   capacity: Int,
+  favorites: Set<Thing>,
+  ties_only: Bool,
 ) -> Bool {
   if job >= needs.size or not needs[job].has(change.load) { return false }
+  if any place in 0..capacity { held_after(start, earlier, place) == change.load } { return false }
   removed = change.remove else return true
   has_copy = any place in 0..capacity {
     place != change.place and held_after(start, earlier, place) == removed
   }
 
-  every place in 0..capacity {
-    held_after(start, earlier, place) is some(kept)
-      and (has_copy or next_need(needs, job, kept) <= next_need(needs, job, removed))
+  is_unwanted = next_need(needs, job, removed) == needs.size and not favorites.has(removed)
+  has_no_spares = every place in 0..capacity {
+    every lower in 0..place {
+      held_after(start, earlier, lower) != held_after(start, earlier, place)
+    }
   }
+
+  (has_copy or is_unwanted or (has_no_spares and not needs[job].has(removed)))
+    and every place in 0..capacity {
+      held_after(start, earlier, place) is some(kept)
+        and (has_copy or may_go_first(removed, kept, needs, job, favorites, ties_only))
+    }
 }
 
 // The same, of all the changes before one job.
@@ -160,11 +190,13 @@ pub spec fn are_sparing<Thing: Key>(
   needs: [List<Thing>],
   job: Size,
   capacity: Int,
+  favorites: Set<Thing>,
+  ties_only: Bool,
 ) -> Bool {
   last = changes.last() else return true
   others = changes[..changes.size - 1]
-  is_sparing(start, earlier + others, last, needs, job, capacity)
-    and are_sparing(start, earlier, others, needs, job, capacity)
+  is_sparing(start, earlier + others, last, needs, job, capacity, favorites, ties_only)
+    and are_sparing(start, earlier, others, needs, job, capacity, favorites, ties_only)
 }
 
 // The same, of a whole plan.
@@ -173,11 +205,41 @@ pub spec fn gives_up_the_furthest<Thing: Key>(
   steps: [Step<Thing>],
   needs: [List<Thing>],
   capacity: Int,
+  favorites: Set<Thing>,
+  ties_only: Bool,
 ) -> Bool {
   last = steps.last() else return true
   earlier = steps[..steps.size - 1]
-  are_sparing(start, changes_in(earlier), last.changes, needs, earlier.size, capacity)
-    and gives_up_the_furthest(start, earlier, needs, capacity)
+  are_sparing(
+    start,
+    changes_in(earlier),
+    last.changes,
+    needs,
+    earlier.size,
+    capacity,
+    favorites,
+    ties_only,
+  ) and gives_up_the_furthest(start, earlier, needs, capacity, favorites, ties_only)
+}
+
+// Whether a plan gives up other things ahead of favorites. If a plan that does so takes more loads,
+// it's enough to do that in ties.
+pub spec fn spares_favorites<Thing: Key>(
+  start: [Thing?],
+  steps: [Step<Thing>],
+  needs: [List<Thing>],
+  capacity: Int,
+  favorites: Set<Thing>,
+) -> Bool {
+  would_cost_a_load = any other: List<Step<Thing>> {
+    is_workable(start, other, needs, capacity)
+      and gives_up_the_furthest(start, other, needs, capacity, favorites, ties_only: false)
+      and loads_in(other) > loads_in(steps)
+  }
+
+  gives_up_the_furthest(start, steps, needs, capacity, favorites, ties_only: false)
+    or (would_cost_a_load
+      and gives_up_the_furthest(start, steps, needs, capacity, favorites, ties_only: true))
 }
 
 pub spec fn loads_in<Thing: Key>(steps: [Step<Thing>]) -> Int { changes_in(steps).size }

@@ -5,10 +5,11 @@
 import ../athand { Change, Step }
 import ../lemmas/counting
 import ../lemmas/fewest { is_unbeaten }
+import ../lemmas/replaying
 import ../lemmas/swaps { can_go, is_best_swap }
 import ../rules {
   are_sparing, can_be_made, changes_in, gives_up_the_furthest, held_after, held_in, is_fewest,
-  is_layout_after, is_sparing, loads_in, next_need, serves_each_job,
+  is_layout_after, is_sparing, loads_in, next_need, serves_each_job, spares_favorites,
 }
 import ./lookahead { Lookahead, are_next_needs }
 import ./ranking { Ranking }
@@ -32,18 +33,21 @@ pub fn run<Thing: Key + Copy + Owned>(work: Work<Thing>, favorites: [Thing]) -> 
   claim serves_each_job(work.start, result, work.needs)
   claim can_be_made(work.start, changes_in(result), work.capacity)
   claim is_fewest(loads_in(result), work.needs, work.capacity, work.start)
+  claim spares_favorites(work.start, result, work.needs, work.capacity, Set.of(favorites))
   claim never panics
   claim terminates
 
   named = Set.of(favorites)
-  cheapest = run_once(work, named, ties_only: true)
-  if favorites.is_empty() { return cheapest }
   favoring = run_once(work, named, ties_only: false)
+  if named.is_empty() { return favoring }
+  cheapest = run_once(work, named, ties_only: true)
   if count_loads(favoring) <= count_loads(cheapest) { favoring } else { cheapest }
 }
 
-// An i128 can't overflow, however many steps there are.
+// Unlike `load_count`, this can't overflow, so planning is still proved not to panic.
 fn count_loads<Thing: Key>(steps: [Step<Thing>]) -> i128 {
+  claim result == loads_in(steps)
+
   steps.sum(step => i128(step.changes.size))
 }
 
@@ -52,10 +56,15 @@ fn run_once<Thing: Key + Copy + Owned>(
   favorites: Set<Thing>,
   ties_only: Bool,
 ) -> List<Step<Thing>> {
+  spec furthest_goes_first = ties_only or favorites.is_empty()
+
   claim serves_each_job(work.start, result, work.needs)
   claim can_be_made(work.start, changes_in(result), work.capacity)
-  claim is_fewest(loads_in(result), work.needs, work.capacity, work.start)
-  claim gives_up_the_furthest(work.start, result, work.needs, work.capacity)
+  claim if furthest_goes_first {
+    is_fewest(loads_in(result), work.needs, work.capacity, work.start)
+  }
+
+  claim gives_up_the_furthest(work.start, result, work.needs, work.capacity, favorites, ties_only)
   claim never panics
   claim terminates
 
@@ -64,10 +73,12 @@ fn run_once<Thing: Key + Copy + Owned>(
   proof fewest.at_start(work, machine.place_of)
   for job, things in work.needs {
     // The machine shows where the steps so far lead, and those keep each of the claims above.
-    invariant machine.is_at(work, job) and machine.follows(work.start, changes_in(steps))
+    invariant machine.is_at(work, favorites, job) and machine.follows(work.start, changes_in(steps))
     invariant serves_each_job(work.start, steps, work.needs[..job])
-    invariant is_unbeaten(work, job, machine.place_of, loads_in(steps))
-    invariant gives_up_the_furthest(work.start, steps, work.needs, work.capacity)
+    invariant if furthest_goes_first { is_unbeaten(work, job, machine.place_of, loads_in(steps)) }
+    invariant gives_up_the_furthest(
+      work.start, steps, work.needs, work.capacity, favorites, ties_only,
+    )
 
     var changes = List<Change<Thing>>(), places = List<Size>()
     places.reserve(things.size)
@@ -75,12 +86,21 @@ fn run_once<Thing: Key + Copy + Owned>(
       spec loads = loads_in(steps) + changes.size
 
       // The same holds partway through a job, and the needs that it has loaded stay loaded.
-      invariant machine.is_at(work, job)
+      invariant machine.is_at(work, favorites, job)
       invariant machine.follows(work.start, changes_in(steps) + changes)
       invariant places.size == at
       invariant every i in 0..at { machine.place_of.get(things[i]) == places[i] }
-      invariant is_unbeaten(work, job, machine.place_of, loads)
-      invariant are_sparing(work.start, changes_in(steps), changes, work.needs, job, work.capacity)
+      invariant if furthest_goes_first { is_unbeaten(work, job, machine.place_of, loads) }
+      invariant are_sparing(
+        work.start,
+        changes_in(steps),
+        changes,
+        work.needs,
+        job,
+        work.capacity,
+        favorites,
+        ties_only,
+      )
 
       if machine.place_of.get(thing) is some(place) {
         places.push(place)
@@ -88,14 +108,33 @@ fn run_once<Thing: Key + Copy + Owned>(
       }
 
       spec before = machine.place_of
+      spec layout = machine.layout
       change = machine.load(work, favorites, ties_only, job, thing)
-      proof fewest.after_swap(work, job, before, loads, machine.place_of, change)
+      proof if furthest_goes_first {
+        fewest.after_swap(work, job, before, loads, machine.place_of, change)
+      }
+
+      proof replaying.stays_sparing(
+        layout,
+        work.start,
+        changes_in(steps),
+        changes,
+        change,
+        work.needs,
+        job,
+        work.capacity,
+        favorites,
+        ties_only,
+      )
       places.push(change.place)
       changes.push(change)
     }
 
-    proof fewest.after_job(work, job, machine.place_of, loads_in(steps) + changes.size)
-    machine.finish(work, job, places, ahead.next[job])
+    proof if furthest_goes_first {
+      fewest.after_job(work, job, machine.place_of, loads_in(steps) + changes.size)
+    }
+
+    machine.finish(work, favorites, job, places, ahead.next[job])
     steps.push(Step { changes, places })
   }
 
@@ -113,7 +152,7 @@ fn Machine.new<Thing: Key + Copy + Owned>(
     (first_need.get(thing) else work.needs.size) == next_need(work.needs, 0, thing)
   }
 
-  claim result.layout == work.start and result.is_at(work, 0)
+  claim result.layout == work.start and result.is_at(work, favorites, 0)
   claim every thing: Thing { result.place_of.has(thing) == work.start.has(thing) }
 
   never_again = Size(work.needs.size)
@@ -121,6 +160,7 @@ fn Machine.new<Thing: Key + Copy + Owned>(
   var is_favorite = List.filled(work.start.size, false)
   for place, held in work.start {
     invariant is_ranked(work.start, place_of, due, work.needs, 0)
+    invariant is_marked(work.start, place_of, is_favorite, favorites)
 
     if held is some(thing) and not place_of.has(thing) {
       place_of[thing] = place
@@ -142,11 +182,15 @@ fn Machine.load<Thing: Key + Copy + Owned>(
   job: Size,
   thing: Thing,
 ) -> Change<Thing> {
-  proved require job < work.needs.size and @is_at(work, job)
+  proved require job < work.needs.size and @is_at(work, favorites, job)
   proved require work.needs[job].has(thing) and not @place_of.has(thing)
-  claim @is_at(work, job) and is_best_swap(work, job, old @place_of, @place_of, result)
+  claim @is_at(work, favorites, job)
+  claim if ties_only or favorites.is_empty() {
+    is_best_swap(work, job, old @place_of, @place_of, result)
+  }
+
   claim result.place < @capacity and result.remove == held_in(old @layout, result.place)
-  claim is_sparing(old @layout, [], result, work.needs, job, work.capacity)
+  claim is_sparing(old @layout, [], result, work.needs, job, work.capacity, favorites, ties_only)
   claim result.load == thing and @place_of.get(thing) == result.place
   claim every other: Size {
     other == result.place or held_in(@layout, other) == held_in(old @layout, other)
@@ -162,11 +206,17 @@ fn Machine.load<Thing: Key + Copy + Owned>(
   proof counting.subset_is_no_larger([thing], SpecSet.of(work.needs[job]).keys())
   place = @choose_place(job, ties_only)
   proof if held_in(@layout, place) is some(held) and @place_of.get(held) == place {
-    furthest_can_go(self, work, job, held)
+    if ties_only or favorites.is_empty() or work.needs[job].has(held) {
+      furthest_can_go(self, work, favorites, job, held)
+    }
   }
 
   proof if held_in(@layout, place) is some(held) {
-    furthest_is_sparing(self, work, job, Change { place, remove: held, load: thing })
+    choice_is_sparing(self, work, favorites, ties_only, job, Change {
+      place,
+      remove: held,
+      load: thing,
+    })
   }
 
   is_favorite = favorites.has(thing)
@@ -192,9 +242,10 @@ fn Machine.load<Thing: Key + Copy + Owned>(
 fn Machine.choose_place(edit self, job: Size, ties_only: Bool) -> Size {
   proved require @capacity > 0
   claim @capacity == old @capacity and @ranking.due == old @ranking.due
+  claim @ranking.is_favorite == old @ranking.is_favorite
   claim identical(@layout, old @layout) and identical(@place_of, old @place_of)
   claim result < @capacity and result <= @layout.size
-  claim held_in(@layout, result) is none or @is_full_and_furthest(result)
+  claim held_in(@layout, result) is none or @is_first_to_go(result, job, ties_only)
 
   while @full_below < @layout.size and @layout[@full_below] is not none { @full_below += 1 }
   if @full_below < @capacity { return @full_below }
@@ -207,15 +258,22 @@ fn Machine.choose_place(edit self, job: Size, ties_only: Bool) -> Size {
 }
 
 // Ranks the places of a job's needs by when they're needed next.
-fn Machine.finish(edit self, work: Work<Thing>, job: Size, places: [Size], next: [Size]) {
-  proved require are_next_needs(work.needs, job, next) and @is_at(work, job)
+fn Machine.finish(
+  edit self,
+  work: Work<Thing>,
+  favorites: Set<Thing>,
+  job: Size,
+  places: [Size],
+  next: [Size],
+) {
+  proved require are_next_needs(work.needs, job, next) and @is_at(work, favorites, job)
   proved require places.size == next.size
   proved require every i, thing in work.needs[job] { @place_of.get(thing) == places[i] }
-  claim @is_at(work, job + 1)
+  claim @is_at(work, favorites, job + 1)
   claim identical(@layout, old @layout) and identical(@place_of, old @place_of)
 
   for at, place in places {
-    invariant @ranking.due.size == @layout.size
+    invariant @ranking.due.size == @layout.size and @ranking.is_favorite == old @ranking.is_favorite
     invariant every i in 0..at { @ranking.due[places[i]] == next[i] }
     invariant every other, due in @ranking.due {
       places.has(other) or due == (old @ranking.due)[other]
@@ -232,13 +290,16 @@ spec fn Machine.follows(self, start: [Thing?], changes: [Change<Thing>]) -> Bool
   can_be_made(start, changes, @capacity) and is_layout_after(@layout, start, changes)
 }
 
-spec fn Machine.is_at(self, work: Work<Thing>, job: Size) -> Bool {
+spec fn Machine.is_at(self, work: Work<Thing>, favorites: Set<Thing>, job: Size) -> Bool {
   @capacity == work.capacity
     and is_ranked(@layout, @place_of, @ranking.due, work.needs, job)
+    and is_marked(@layout, @place_of, @ranking.is_favorite, favorites)
     and every held in @layout {
-      // A spare only outlasts the first copy if its thing is never needed again.
+      // A spare only outlasts the first copy if its thing is never needed again, and is no
+      // favorite.
       if held is some(thing) {
-        @place_of.has(thing) or next_need(work.needs, job, thing) == work.needs.size
+        @place_of.has(thing)
+          or (next_need(work.needs, job, thing) == work.needs.size and not favorites.has(thing))
       }
     }
 }
@@ -259,6 +320,34 @@ spec fn is_ranked<Thing: Key>(
   }
 }
 
+// Whether the filled places that are marked are those with the first copy of a favorite.
+spec fn is_marked<Thing: Key>(
+  layout: [Thing?],
+  place_of: Map<Thing, Size>,
+  is_favorite: [Bool],
+  favorites: Set<Thing>,
+) -> Bool {
+  is_favorite.size == layout.size and every place, held in layout {
+    if held is some(thing) {
+      is_favorite[place] == (favorites.has(thing) and place_of.get(thing) == place)
+    }
+  }
+}
+
+spec fn Machine.is_first_to_go(self, place: Size, job: Size, ties_only: Bool) -> Bool {
+  if place >= @capacity or @full_below < @capacity { return false }
+  chosen = @ranking.due[place]
+  every other, due in @ranking.due {
+    if @ranking.is_favorite[other] == @ranking.is_favorite[place] {
+      due <= chosen
+    } else if @ranking.is_favorite[other] {
+      if ties_only { due <= chosen } else { job < chosen }
+    } else {
+      if ties_only { due < chosen } else { due <= job }
+    }
+  }
+}
+
 spec fn Machine.is_full_and_furthest(self, place: Size) -> Bool {
   place < @capacity
     and @full_below == @capacity
@@ -270,10 +359,11 @@ spec fn Machine.is_full_and_furthest(self, place: Size) -> Bool {
 proof fn furthest_can_go<Thing: Key + Copy>(
   machine: Machine<Thing>,
   work: Work<Thing>,
+  favorites: Set<Thing>,
   job: Size,
   thing: Thing,
 ) {
-  require machine.is_at(work, job)
+  require machine.is_at(work, favorites, job)
   require machine.place_of.get(thing) is some(place) and machine.is_full_and_furthest(place)
   claim can_go(work, job, machine.place_of, thing)
 
@@ -283,16 +373,21 @@ proof fn furthest_can_go<Thing: Key + Copy>(
 }
 
 // A spare is never due, but then its thing either has another place or is never needed again.
-proof fn furthest_is_sparing<Thing: Key + Copy>(
+proof fn choice_is_sparing<Thing: Key + Copy>(
   machine: Machine<Thing>,
   work: Work<Thing>,
+  favorites: Set<Thing>,
+  ties_only: Bool,
   job: Size,
   change: Change<Thing>,
 ) {
-  require machine.is_at(work, job), machine.is_full_and_furthest(change.place)
-  require job < work.needs.size, work.needs[job].has(change.load)
+  require machine.is_at(work, favorites, job), machine.is_first_to_go(change.place, job, ties_only)
+  require job < work.needs.size,
+    work.needs[job].has(change.load),
+    not machine.place_of.has(change.load)
+  require every thing in work.needs[job] { machine.place_of.get(thing) != change.place }
   require change.remove == held_in(machine.layout, change.place)
-  claim is_sparing(machine.layout, [], change, work.needs, job, work.capacity)
+  claim is_sparing(machine.layout, [], change, work.needs, job, work.capacity, favorites, ties_only)
 
   if change.remove is some(removed) and machine.place_of.get(removed) is some(first) {
     prove held_after(machine.layout, [], first) == removed

@@ -4,9 +4,10 @@
 // Their effort is counted in needs looked at, and never in time, so that the same input always gets
 // the same answer.
 
-import ../athand { Plan, Schedule }
+import ../athand { Plan, Schedule, Step }
+import ../lemmas/rivals
 import ../lemmas/tables { is_allowed }
-import ../rules { loads_in }
+import ../rules { is_fewest, is_workable, loads_in }
 import ./conditions { Conditions }
 import ./draft
 import ./machine
@@ -22,7 +23,7 @@ pub fn choose<Thing: Key + Copy + Owned>(
 ) -> Schedule<Thing> {
   proved require conditions.earlier.size == work.needs.size
   claim is_sound(result, work, conditions)
-  claim result.listed_loads == loads_in(plan_of(work).steps)
+  claim result.listed_loads == loads_in(machine.run(work, []))
 
   job_count = work.needs.size
   as_listed = plan_of(work)
@@ -57,6 +58,25 @@ pub fn choose<Thing: Key + Copy + Owned>(
   }
 
   best
+}
+
+// Plans a chosen order again, with favorites.
+pub fn replan<Thing: Key + Copy + Owned>(
+  edit chosen: Schedule<Thing>,
+  work: Work<Thing>,
+  favorites: [Thing],
+) {
+  proved require every job in chosen.order { job < work.needs.size }
+  proved require is_best(chosen.plan.steps, work.reordered(chosen.order))
+  claim loads_in(chosen.plan.steps) == loads_in(old chosen.plan.steps)
+
+  reordered = work.reordered(chosen.order)
+  steps = machine.run(reordered, favorites)
+
+  // Both plans make the fewest loads, so they make the same number.
+  proof rivals.include_plan(work.start, chosen.plan.steps, reordered.needs, work.capacity)
+  proof rivals.include_plan(work.start, steps, reordered.needs, work.capacity)
+  chosen.plan.steps = steps
 }
 
 // Takes an order in place of the best so far, if it keeps the conditions and takes no more loads.
@@ -94,9 +114,16 @@ spec fn is_sound<Thing: Key + Copy + Owned>(
 ) -> Bool {
   listed = rules.as_listed(work.needs.size)
   is_allowed(best.order, conditions.earlier, conditions.deadline)
-    and best.plan == plan_of(work.reordered(best.order))
+    and best.plan.start == work.start
+    and best.plan.steps == machine.run(work.reordered(best.order), [])
+    and is_best(best.plan.steps, work.reordered(best.order))
     and if is_allowed(listed, conditions.earlier, conditions.deadline) {
       loads_in(best.plan.steps) < best.listed_loads
         or (best.order == listed and loads_in(best.plan.steps) == best.listed_loads)
     }
+}
+
+spec fn is_best<Thing: Key>(steps: [Step<Thing>], work: Work<Thing>) -> Bool {
+  is_workable(work.start, steps, work.needs, work.capacity)
+    and is_fewest(loads_in(steps), work.needs, work.capacity, work.start)
 }

@@ -1,7 +1,7 @@
 // Facts about making a plan's changes in order.
 
 import ../athand { Change }
-import ../rules { can_be_made, held_after, held_in, is_layout_after }
+import ../rules { are_sparing, can_be_made, held_after, held_in, is_layout_after, is_sparing }
 
 // Making more changes to a layout is the same as making them all from the start.
 pub proof fn carries_on<Thing: Key>(
@@ -37,4 +37,29 @@ pub proof fn stays_within<Thing: Key>(
   } else if done.size > 0 {
     stays_within(start, done[..done.size - 1], [], capacity)
   }
+}
+
+// Whether a change is sparing depends on the layout, and not on the changes that led to it.
+pub proof fn stays_sparing<Thing: Key>(
+  layout: [Thing?],
+  start: [Thing?],
+  earlier: [Change<Thing>],
+  changes: [Change<Thing>],
+  change: Change<Thing>,
+  needs: [List<Thing>],
+  job: Size,
+  capacity: Size,
+  favorites: Set<Thing>,
+  ties_only: Bool,
+) {
+  require is_layout_after(layout, start, earlier + changes)
+  require is_sparing(layout, [], change, needs, job, capacity, favorites, ties_only)
+  require are_sparing(start, earlier, changes, needs, job, capacity, favorites, ties_only)
+  claim are_sparing(start, earlier, changes + [change], needs, job, capacity, favorites, ties_only)
+
+  prove every place in 0..capacity {
+    held_after(start, earlier + changes, place) == held_after(layout, [], place)
+  }
+
+  prove is_sparing(start, earlier + changes, change, needs, job, capacity, favorites, ties_only)
 }
