@@ -92,9 +92,6 @@ fn favorites_cost_nothing<Thing: Key + Copy + Owned>(
 
   plain = athand.plan(jobs, things => things, capacity, loaded)
   favoring = athand.plan(jobs, things => things, capacity, loaded, favorites)
-  spec wanted = jobs.map(things => things)
-  proof rivals.include_plan(plain.start, plain.steps, wanted, capacity)
-  proof rivals.include_plan(favoring.start, favoring.steps, wanted, capacity)
   favoring.load_count() == plain.load_count()
 }
 

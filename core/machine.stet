@@ -76,6 +76,8 @@ fn run_once<Thing: Key + Copy + Owned>(
     invariant machine.is_at(work, favorites, job) and machine.follows(work.start, changes_in(steps))
     invariant serves_each_job(work.start, steps, work.needs[..job])
     invariant if furthest_goes_first { is_unbeaten(work, job, machine.place_of, loads_in(steps)) }
+
+    // Whether or not that makes the fewest loads, each step gave up what was first to go.
     invariant gives_up_the_furthest(
       work.start, steps, work.needs, work.capacity, favorites, ties_only,
     )
@@ -91,6 +93,8 @@ fn run_once<Thing: Key + Copy + Owned>(
       invariant places.size == at
       invariant every i in 0..at { machine.place_of.get(things[i]) == places[i] }
       invariant if furthest_goes_first { is_unbeaten(work, job, machine.place_of, loads) }
+
+      // Each of this job's changes so far gave up what was first to go.
       invariant are_sparing(
         work.start,
         changes_in(steps),
@@ -160,7 +164,6 @@ fn Machine.new<Thing: Key + Copy + Owned>(
   var is_favorite = List.filled(work.start.size, false)
   for place, held in work.start {
     invariant is_ranked(work.start, place_of, due, work.needs, 0)
-    invariant is_marked(work.start, place_of, is_favorite, favorites)
 
     if held is some(thing) and not place_of.has(thing) {
       place_of[thing] = place

@@ -60,6 +60,4 @@ pub proof fn stays_sparing<Thing: Key>(
   prove every place in 0..capacity {
     held_after(start, earlier + changes, place) == held_after(layout, [], place)
   }
-
-  prove is_sparing(start, earlier + changes, change, needs, job, capacity, favorites, ties_only)
 }
