@@ -1,5 +1,6 @@
 // Plans a million needs, with few places and with many, and times it. It fails if the plan and the
-// table of extra places disagree, which they work out in different ways.
+// table of extra places disagree, which they work out in different ways, or if naming favorites
+// changes the loads.
 import athand
 import random
 
@@ -19,6 +20,12 @@ fn measure(job_count: Size, needs_each: Size, thing_count: Size, capacity: Size)
   Console.print("  {loads} loads in {(planned - start).ms()} ms")
   Console.print("  {falling.size - 1} extra places in {(Clock.monotonic() - planned).ms()} ms")
 
+  favorites = List.filled_by(thing_count / 2, thing => "thing {thing}")
+  again = Clock.monotonic()
+  favoring = athand.plan(jobs, job => job, capacity, favorites: favorites).load_count()
+  Console.print("  {favorites.size} favorites in {(Clock.monotonic() - again).ms()} ms")
+
+  if favoring != loads { fail Disagreement { places: capacity } }
   if falling[0] != loads { fail Disagreement { places: capacity } }
   for extra in [falling.size / 2, falling.size - 1] {
     if athand.plan(jobs, job => job, capacity + extra).load_count() != falling[extra] {

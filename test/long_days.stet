@@ -11,6 +11,7 @@ data Shape {
   capacity: Size,
   befores: List<Before> = [],
   rushes: List<Rush> = [],
+  favorites: List<Text> = [],
 }
 
 fn shapes(count: Size) -> List<Shape> {
@@ -21,6 +22,7 @@ fn shapes(count: Size) -> List<Shape> {
     Shape { name: "few things", things: 40, capacity: 6 },
     Shape { name: "many things and places", things: count, capacity: count / 3 },
     Shape { name: "conditions on every job", things: 40, capacity: 12, befores, rushes },
+    Shape { name: "favorites", things: 40, capacity: 8, favorites: ["thing 0", "thing 1"] },
   ]
 }
 
@@ -28,7 +30,15 @@ fn measure(count: Size, shape: Shape, limit: Duration) {
   var rng = random.new(1)
   jobs = List.filled_by(count, _ => List.filled_by(6, _ => "thing {rng.below(shape.things)}"))
   start = Clock.monotonic()
-  chosen = athand.schedule(jobs, job => job, shape.capacity, [], shape.befores, shape.rushes)
+  chosen = athand.schedule(
+    jobs,
+    job => job,
+    shape.capacity,
+    [],
+    shape.befores,
+    shape.rushes,
+    shape.favorites,
+  )
   taken = Clock.monotonic() - start
   loads = chosen.plan.load_count()
   Console.print(
