@@ -1,5 +1,5 @@
 # athand
-Plans loads and removals for a limited set of places when all the upcoming needs are known: threads on an embroidery machine, tools in a magazine, or pages in a cache. It always gives up what's needed furthest ahead, which makes the fewest loads for your order of jobs. It can also [choose the order](#choosing-the-order).
+Plans loads and removals for a limited set of places when all the upcoming needs are known: threads on an embroidery machine, tools in a magazine, or pages in a cache. It gives up what's needed furthest ahead, which makes the fewest loads for your order of jobs. It can also [leave your favorites on](#favorites) where that costs nothing, and [choose the order](#choosing-the-order).
 
 Add it to a Stet project with `stet add PATH/TO/THIS/FOLDER workshop/athand`.
 
@@ -42,20 +42,44 @@ Jobs can be of any type, and things of any type that can be a Map's key and owns
 
 | Call | What it gives |
 |-|-|
-| `plan(jobs, needs, capacity, loaded)` | A Plan, with a Step for each job. `loaded` is a layout, and can be left out. |
+| `plan(jobs, needs, capacity, loaded, favorites)` | A Plan, with a Step for each job. `loaded` is a layout, and `favorites` is a list of things. Each can be left out. |
 | `step.changes` | What to do before the job. Each has a `place`, what to `remove` from it (or none) and what to `load`. |
 | `step.places` | Where each of the job's needs is, in the order that `needs` gave them. |
 | `plan.load_count()` | The number of loads in the plan. |
 | `plan.layout_during(job)` | What's in every place while that job runs. It replays the plan, so to visit every job, copy `plan.start` and call `step.apply_to(edit layout)` for each step. |
 | `plan.final_layout()` | What's left at the end, which can be the next plan's `loaded`. |
 | `loads_by_extra_places(jobs, needs, capacity, loaded)` | The fewest loads with 0, 1, 2 and more extra places, up to the last that helps. |
-| `schedule(jobs, needs, capacity, loaded, befores, rushes)` | A Schedule: the `order` that it chose, the `plan` for that order, and the `listed_loads` that your list takes as it stands. The last three arguments can each be left out. |
+| `schedule(jobs, needs, capacity, loaded, befores, rushes, favorites)` | A Schedule: the `order` that it chose, the `plan` for that order, and the `listed_loads` that your list takes as it stands. The last four arguments can each be left out. |
 
 `plan`, `loads_by_extra_places` and `schedule` fail with a `Refusal`, which prints as a sentence:
 - `:too_big(job, needed, capacity)` has the position of the first job that needs more different things than fit.
 - `:no_such_place(place, capacity)` means that `loaded` has a thing beyond the capacity.
 
-Each thing takes one place and fits any place, and every load costs the same. Only `schedule` reorders the jobs. A million needs take about half a second to plan, and up to about two seconds for the extra places.
+Each thing takes one place and fits any place, and every load costs the same. Only `schedule` reorders the jobs. A million needs take about half a second to plan, two or three times that with favorites, and up to about two seconds for the extra places.
+
+## Favorites
+Name the things that you'd like left on the machine, in `plan` or in `schedule`.
+```stet
+import workshop/athand
+
+fn main() {
+  jobs: List<List<Text>> = [["coral"], ["denim"]]
+  loaded: List<Text?> = ["black", "white", "mauve"]
+  plan = athand.plan(jobs, job => job, 3, loaded, favorites: ["black", "white"])
+  Console.print(plan.final_layout().map(color => color else "-").join(" "))
+}
+```
+```text
+black white denim
+```
+With no favorites, that leaves denim, white and mauve.
+- When a place has to be emptied, something that isn't a favorite is given up ahead of a favorite. What the job itself needs stays, and empty places are still filled first.
+- Among favorites, and among the other things, what's needed furthest ahead goes first.
+- **Favorites never cost a load.** If putting them first all day would, then on that day what's needed furthest ahead goes first, and favorites only win among things that are needed equally far ahead, or never again. With just black and mauve in two places, and jobs that need coral and then mauve, black comes off, since mauve would otherwise have to be loaded again.
+- A favorite is only loaded for a job that needs it, so one that comes off isn't put back for the evening.
+- The order of the list means nothing, and a thing that's named twice counts once. It may have more things than you have places, or things that never come up.
+- If two places start with the same favorite, only the first copy counts as one.
+- Favorites play no part in choosing the order, and never change a refusal. `loads_by_extra_places` takes none, and its numbers hold with any.
 
 ## Choosing the order
 ```stet
@@ -92,14 +116,17 @@ If the work fits but no order keeps the conditions, `schedule` fails with a `Con
 ## What's proved
 - Everything that a job needs is there when it runs, in the place that its step gives.
 - A plan uses no place beyond the capacity, and each change removes exactly what's in its place.
-- A thing is only loaded before a job that needs it, and nothing is removed while a place is empty. What's removed is needed no sooner than anything that stays, unless another place holds it too.
+- A thing, favorite or not, is only loaded before a job that needs it and doesn't have it. Nothing is removed while a place is empty.
+- With no favorites, what's removed is needed no sooner than anything that stays, unless another place holds it too.
+- With favorites, that holds among the favorites and among the other things, and a favorite's only copy goes just when the job needs everything else that's loaded. The one exception is a day when a plan that does this makes more loads. Then the rule for no favorites holds, and a favorite's only copy goes just when everything that isn't a favorite is needed sooner.
+- Favorites don't change the number of loads, or the order that's chosen. The rest of this list holds with any favorites.
 - No other way to run the jobs in that order makes fewer loads, even one that loads early or moves things between places for nothing. In particular, no other list of steps that an operator could follow has fewer changes.
 - Each number from `loads_by_extra_places` is the number of loads in the plan that you'd get with that many extra places, so the first is `plan`'s own. Every extra place in the list saves at least one load, and no place after those saves any.
 - `plan` and `loads_by_extra_places` refuse exactly when a job doesn't fit or something is loaded beyond the capacity. They name the first such place, or if there's none, the first such job and how many things it needs.
 - Work that fits always gets an answer from those two: they end and don't panic, given enough memory and a `needs` that returns.
 - `load_count` and the layouts agree with the plan's changes. Given enough memory, the layout calls don't panic, unless you ask `layout_during` for a job that isn't in the plan.
 - `schedule` runs every job exactly once, and keeps every before and every rush.
-- Its plan is exactly the one that `plan` gives for the jobs in the chosen order, and `listed_loads` is the count of the one that it gives for your list.
+- Its plan is exactly the one that `plan` gives for the jobs in the chosen order and the same favorites, and `listed_loads` is the count of the one that it gives for your list.
 - If your list keeps the conditions, the chosen order takes fewer loads, or else is your own.
 - It refuses exactly when `plan` would, or when no order keeps the conditions. The refusal is the first that applies, with the details that are given above.
 - It ends, and doesn't panic outside the places that are listed below, given enough memory and a `needs` that returns.
@@ -113,11 +140,12 @@ rules.stet defines the words that the claims use, and lemmas/rivals.stet shows t
 - The quick count of loads that `schedule`'s searches use isn't proved, and nor is its check that a job which fits finds a place for each need, which would panic. The searches only propose orders, and proved code decides whether to take each. So a fault in them could cost loads, but couldn't break a condition.
 
 ## What's only tested
-- How ties are broken: the lowest empty place is filled first, the lowest of the things that are needed equally far ahead goes first, and jobs use the first of two copies.
+- How ties are broken: the lowest empty place is filled first, the lowest of the things that are needed equally far ahead goes first, and jobs use the first of two copies, which is the one that counts as a favorite.
+- That reordering or repeating the favorites leaves the plan exactly the same, and that they don't change which circle of befores is named.
 - That things which are variants, tuples, lists or optionals get the same answers as numbers do.
 - That each call asks each job for its needs once, in your list's order.
 - How good a chosen order is. The rules for up to 8 jobs and up to 60 are tested by planning every other order, or every single move.
 - That the same input gives the same order. The searches use a fixed seed, and never look at the clock.
 - The wording of the refusals.
 - That a million needs can be planned. test/large.stet prints the times, and doesn't check them.
-- That choosing an order takes at most two seconds for 60 jobs, ten for 1,000 and a minute for 100,000. test/long_days.stet checks that for three shapes of work.
+- That choosing an order takes at most two seconds for 60 jobs, ten for 1,000 and a minute for 100,000. test/long_days.stet checks that for four shapes of work, one with favorites.
