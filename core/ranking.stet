@@ -34,6 +34,15 @@ pub fn Ranking.new(take due: List<Size>, take is_favorite: List<Bool>) -> Rankin
   var favorites = List<Entry>(), others = List<Entry>()
   others.reserve(due.size)
   for place, time in due {
+    // The release of a program that uses this package doesn't find this by itself.
+    invariant every done in 0..place {
+      if is_favorite[done] {
+        favorites.has(Entry { place: done, due: due[done] })
+      } else {
+        others.has(Entry { place: done, due: due[done] })
+      }
+    }
+
     entry = Entry { place, due: time }
     if is_favorite[place] { favorites.push(entry) } else { others.push(entry) }
   }
