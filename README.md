@@ -118,7 +118,7 @@ If the work fits but no order keeps the conditions, `schedule` fails with a `Con
 - A plan uses no place beyond the capacity, and each change removes exactly what's in its place.
 - A thing, favorite or not, is only loaded before a job that needs it and doesn't have it. Nothing is removed while a place is empty.
 - With no favorites, what's removed is needed no sooner than anything that stays, unless another place holds it too.
-- With favorites, that holds among the favorites and among the other things, and a favorite's only copy goes just when the job needs everything else that's loaded. The one exception is a day when a plan that does this makes more loads. Then the rule for no favorites holds, and a favorite's only copy goes just when everything that isn't a favorite is needed sooner.
+- With favorites, that holds among the favorites and among the other things, and a favorite isn't given up while something that isn't one sits unused by the job. The one exception is a day when a plan that does this makes more loads. Then the rule for no favorites holds, and a favorite is only given up if everything loaded that isn't one is needed sooner. Removing a second copy doesn't count as giving a thing up.
 - Favorites don't change the number of loads, or the order that's chosen. The rest of this list holds with any favorites.
 - No other way to run the jobs in that order makes fewer loads, even one that loads early or moves things between places for nothing. In particular, no other list of steps that an operator could follow has fewer changes.
 - Each number from `loads_by_extra_places` is the number of loads in the plan that you'd get with that many extra places, so the first is `plan`'s own. Every extra place in the list saves at least one load, and no place after those saves any.
