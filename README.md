@@ -1,5 +1,5 @@
 # athand
-Plans loads and removals for a limited set of places when all the upcoming needs are known: threads on an embroidery machine, tools in a magazine, or pages in a cache. It gives up what's needed furthest ahead, which makes the fewest loads for your order of jobs. It can also [leave your favorites on](#favorites) where that costs nothing, and [choose the order](#choosing-the-order).
+Plans loads and removals for a limited set of places when all the upcoming needs are known: threads on an embroidery machine, tools in a magazine, or pages in a cache. It gives up what's needed furthest ahead, which makes the fewest loads for your order of jobs. It can also [leave your favorites on](#favorites), on days when that costs no load, and [choose the order](#choosing-the-order).
 
 Add it to a Stet project with `stet add PATH/TO/THIS/FOLDER workshop/athand`.
 
@@ -114,28 +114,36 @@ If the work fits but no order keeps the conditions, `schedule` fails with a `Con
 - `:too_many_due(within, jobs)` has the smallest N within which more than N jobs are due, and all of those jobs, lowest first. A job is due if it has a rush of N or less, or has to run before such a job, directly or through others.
 
 ## What's proved
+These hold with or without favorites. Where a call is said to end or not to panic, that assumes enough memory and a `needs` that returns, and has the exceptions under [Where the proofs stop](#where-the-proofs-stop).
+
+**Plans**
 - Everything that a job needs is there when it runs, in the place that its step gives.
 - A plan uses no place beyond the capacity, and each change removes exactly what's in its place.
-- A thing, favorite or not, is only loaded before a job that needs it and doesn't have it. Nothing is removed while a place is empty.
-- With no favorites, what's removed is needed no sooner than anything that stays, unless another place holds it too.
-- With favorites, that holds among the favorites and among the other things, and a favorite isn't given up while something that isn't one sits unused by the job. The one exception is a day when a plan that does this makes more loads. Then the rule for no favorites holds, and a favorite is only given up if everything loaded that isn't one is needed sooner. Removing a second copy doesn't count as giving a thing up.
-- Favorites don't change the number of loads, or the order that's chosen. The rest of this list holds with any favorites.
-- No other way to run the jobs in that order makes fewer loads, even one that loads early or moves things between places for nothing. In particular, no other list of steps that an operator could follow has fewer changes.
-- Each number from `loads_by_extra_places` is the number of loads in the plan that you'd get with that many extra places, so the first is `plan`'s own. Every extra place in the list saves at least one load, and no place after those saves any.
-- `plan` and `loads_by_extra_places` refuse exactly when a job doesn't fit or something is loaded beyond the capacity. They name the first such place, or if there's none, the first such job and how many things it needs.
-- Work that fits always gets an answer from those two: they end and don't panic, given enough memory and a `needs` that returns.
-- `load_count` and the layouts agree with the plan's changes. Given enough memory, the layout calls don't panic, unless you ask `layout_during` for a job that isn't in the plan.
-- `schedule` runs every job exactly once, and keeps every before and every rush.
-- Its plan is exactly the one that `plan` gives for the jobs in the chosen order and the same favorites, and `listed_loads` is the count of the one that it gives for your list.
-- If your list keeps the conditions, the chosen order takes fewer loads, or else is your own.
-- It refuses exactly when `plan` would, or when no order keeps the conditions. The refusal is the first that applies, with the details that are given above.
-- It ends, and doesn't panic outside the places that are listed below, given enough memory and a `needs` that returns.
+- No other way to run the jobs in that order makes fewer loads, even one that loads early or moves things between places for nothing.
+- A thing, favorite or not, is only loaded when the next job needs it and it's missing. Nothing is removed while a place is empty.
+- `load_count` and the layouts agree with the plan's changes. The layout calls don't panic, unless you ask `layout_during` for a job that isn't in the plan.
+- Each number from `loads_by_extra_places` is the loads in the plan that you'd get with that many extra places. Every extra place in the list saves at least one load, and no place after those saves any.
+- `plan` and `loads_by_extra_places` refuse exactly when something is loaded beyond the capacity or a job doesn't fit. They name the first such place, or if there's none, the first such job and how many things it needs. They always end, and don't panic.
+
+**What's given up.** Taking off one of two copies doesn't count as giving a thing up.
+- With no favorites, what's given up is needed no sooner than anything that stays.
+- A favorite is only given up if everything loaded that isn't a favorite is needed by the next job. Among the favorites, and among the other things, what's needed furthest ahead goes first.
+- The exception is a day when some plan that follows that rule makes more than the fewest loads. Then, for that whole day, what's needed furthest ahead goes first, and favorites only win ties.
+- Favorites change neither the number of loads nor the order that's chosen.
+
+**Schedules**
+- Every job runs exactly once, and every before and every rush is kept.
+- The plan is exactly the one that `plan` gives for the chosen order, with the same favorites. `listed_loads` is the loads in `plan`'s answer for your list.
+- If your list keeps the conditions, the chosen order takes fewer loads, or else is your own. How close it comes to the best is only tested.
+- `schedule` refuses exactly when `plan` would, or when no order keeps the conditions. The refusal is the first that applies, with the details that are given above.
+- It always ends, and doesn't panic.
 
 rules.stet defines the words that the claims use, and lemmas/rivals.stet shows that its "other ways to run the jobs" include every plan that could be followed. lemmas/fewest.stet says why the plan is the best, and the top of core/savings.stet has a guide to the proof of the extra places.
 
 ## Where the proofs stop
 - Stet proves generic code one type at a time. proved.stet does so for things that are Text, Int or a record of both, with any lists of needs. Other types of thing run the same code. A `needs` that has effects, such as counting its calls, is only tested.
-- They don't rule out running out of stack in `loads_by_extra_places`. Its one recursion halves the number of things each time, so it's never more than 33 calls deep.
+- Releasing your own program proves some of the claims again, for your type of thing. That fails if you call `schedule` with things that are `u8` or `i8`, so use `Int` for those.
+- The proofs don't rule out running out of stack in `loads_by_extra_places`. Its one recursion halves the number of things each time, so it's never more than 33 calls deep.
 - They don't rule out an overflow in `load_count`. That would take more changes than fit in memory. The same goes for `schedule`'s totals of loads, needs and befores.
 - The quick count of loads that `schedule`'s searches use isn't proved, and nor is its check that a job which fits finds a place for each need, which would panic. The searches only propose orders, and proved code decides whether to take each. So a fault in them could cost loads, but couldn't break a condition.
 
