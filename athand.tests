@@ -130,6 +130,16 @@ test "on a day when keeping favorites would cost a load, they still win ties" {
   expect changes("c x c x k d", 2, "kx", "k") == ["0:-k+c", "", "", "", "0:-c+k", "1:-x+d"]
 }
 
+test "favorites only win ties on a day when putting them first would leave fewer of them on" {
+  expect changes("c w dx k", 3, "xkw", "kw") == ["1:-k+c", "", "1:-c+d", "0:-x+k"]
+  expect plan_words("c w dx k", 3, "xkw", "kw").final_layout() == layout_of("kdw")
+  expect plan_words("c w dx k", 3, "xkw", "").final_layout() == layout_of("kdw")
+}
+
+test "one clash sets favorites back for the whole day" {
+  expect changes("c x k d x", 2, "kx", "k") == ["0:-k+c", "", "0:-c+k", "0:-k+d", ""]
+}
+
 test "favorites don't change a refusal" {
   expect changes("a bcd", 2, "", "a") fails Refusal.too_big(job: 1, needed: 3, capacity: 2)
   expect changes("abc", 2, "a.b", "b") fails Refusal.no_such_place(place: 2, capacity: 2)
