@@ -19,7 +19,7 @@ import ./lemmas/rivals
 import ./rules {
   all_fits, as_listed, can_be_kept, is_the_conflict, keeps_conditions, can_be_made, changes_in,
   spares_favorites, is_fewest, is_layout_after, is_table_of_loads, is_the_reason, is_workable,
-  loads_in, serves_each_job,
+  leaves_the_most, loads_in, serves_each_job,
 }
 
 // Take `remove` out of the place, unless that's none, and then put `load` in.
@@ -122,6 +122,10 @@ pub fn plan<Job, Thing: Key + Copy + Owned>(
   // With no favorites, this says that it always gives up what's needed furthest ahead.
   claim if succeeds {
     spares_favorites(result.start, result.steps, wanted, capacity, Set.of(favorites))
+  }
+
+  claim if succeeds {
+    leaves_the_most(result.start, result.steps, wanted, capacity, Set.of(favorites))
   }
 
   claim if succeeds { result.start == loaded[..min(loaded.size, capacity)] }

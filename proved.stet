@@ -95,6 +95,22 @@ fn favorites_cost_nothing<Thing: Key + Copy + Owned>(
   favoring.load_count() == plain.load_count()
 }
 
+// Whether naming favorites leaves at least as many of them on as naming none.
+fn naming_favorites_loses_none<Thing: Key + Copy + Owned>(
+  jobs: [List<Thing>],
+  capacity: Size,
+  loaded: [Thing?],
+  favorites: [Thing],
+) -> Bool {
+  claim succeeds == all_fits(jobs, capacity, loaded)
+  claim if succeeds { result }
+
+  plain = athand.plan(jobs, things => things, capacity, loaded).final_layout()
+  favoring = athand.plan(jobs, things => things, capacity, loaded, favorites).final_layout()
+  different = Set.of(favorites).keys()
+  different.count(thing => favoring.has(thing)) >= different.count(thing => plain.has(thing))
+}
+
 // Whether the order that's chosen with favorites is the one that's chosen without.
 fn favorites_leave_the_order<Thing: Key + Copy + Owned>(
   jobs: [List<Thing>],
@@ -159,5 +175,6 @@ fn use_every_call<Thing: Key + Copy + Owned>(
   _ = shows_what_youd_get(jobs, capacity, loaded, favorites, capacity)
   _ = schedules_what_youd_get(jobs, capacity, loaded, favorites, befores, rushes)
   _ = favorites_cost_nothing(jobs, capacity, loaded, favorites)
+  _ = naming_favorites_loses_none(jobs, capacity, loaded, favorites)
   _ = favorites_leave_the_order(jobs, capacity, loaded, favorites, befores, rushes)
 }

@@ -242,6 +242,41 @@ pub spec fn spares_favorites<Thing: Key>(
       and gives_up_the_furthest(start, steps, needs, capacity, favorites, ties_only: true))
 }
 
+// How many favorites are on once these steps are done. One that's in two places counts once.
+pub spec fn favorites_left<Thing: Key + Copy>(
+  start: [Thing?],
+  steps: [Step<Thing>],
+  capacity: Int,
+  favorites: Set<Thing>,
+) -> Int {
+  favorites.keys().count(thing => is_on(start, changes_in(steps), capacity, thing))
+}
+
+pub spec fn is_on<Thing: Key>(
+  start: [Thing?],
+  changes: [Change<Thing>],
+  capacity: Int,
+  thing: Thing,
+) -> Bool {
+  any place in 0..capacity { held_after(start, changes, place) == thing }
+}
+
+// Whether leaving more favorites on than these steps do would take more loads.
+pub spec fn leaves_the_most<Thing: Key + Copy>(
+  start: [Thing?],
+  steps: [Step<Thing>],
+  needs: [List<Thing>],
+  capacity: Int,
+  favorites: Set<Thing>,
+) -> Bool {
+  every other: List<Step<Thing>> {
+    if is_workable(start, other, needs, capacity) and loads_in(other) <= loads_in(steps) {
+      favorites_left(start, other, capacity, favorites)
+        <= favorites_left(start, steps, capacity, favorites)
+    }
+  }
+}
+
 pub spec fn loads_in<Thing: Key>(steps: [Step<Thing>]) -> Int { changes_in(steps).size }
 
 // A rival is any other way to run the jobs, given as the things that it holds during each one. It

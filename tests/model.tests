@@ -57,20 +57,33 @@ fn place_to_fill(places: [Int?], jobs: [List<Int>], job: Size, wishes: Wishes) -
   ranks.find(try ranks.max())
 }
 
-// Favorites come first, unless a day of that makes more than the fewest loads.
-fn wishes_to_keep(jobs: [List<Int>], capacity: Size, loaded: [Int?], favorites: [Int]) -> Wishes {
-  firm = Wishes { favorites, ties_only: false }
+// Returns the loads that a day of these wishes makes, and the layout that it leaves.
+fn run_day(jobs: [List<Int>], capacity: Size, loaded: [Int?], wishes: Wishes) -> (Int, List<Int?>) {
   var places = List.filled_by(capacity, place => loaded.get(place) else none), loads = 0
   for job, things in jobs {
     for thing in things {
       if places.has(thing) { continue }
-      place = place_to_fill(places, jobs, job, firm) else panic("the job fits")
+      place = place_to_fill(places, jobs, job, wishes) else panic("the job fits")
       places[place] = thing
       loads += 1
     }
   }
 
-  Wishes { favorites, ties_only: loads > fewest_by_search(jobs, capacity, loaded) }
+  (loads, places)
+}
+
+fn favorites_on(layout: [Int?], favorites: [Int]) -> Int {
+  Set.of(favorites).count(thing => layout.has(thing))
+}
+
+// Favorites come first, unless a day of that makes more than the fewest loads, or leaves fewer of
+// them on than a day of only winning ties.
+fn wishes_to_keep(jobs: [List<Int>], capacity: Size, loaded: [Int?], favorites: [Int]) -> Wishes {
+  (loads, left) = run_day(jobs, capacity, loaded, Wishes { favorites, ties_only: false })
+  (_, left_by_ties) = run_day(jobs, capacity, loaded, Wishes { favorites, ties_only: true })
+  costs_a_load = loads > fewest_by_search(jobs, capacity, loaded)
+  loses_a_favorite = favorites_on(left, favorites) < favorites_on(left_by_ties, favorites)
+  Wishes { favorites, ties_only: costs_a_load or loses_a_favorite }
 }
 
 // Follows a plan as an operator would, and returns how many loads that took.
@@ -208,6 +221,27 @@ test "a short day keeps its favorites, unless that costs a load" {
   }
 
   expect 100 < clashes < 900
+}
+
+// Putting favorites first seldom loses one, so this takes a great many days.
+test "naming favorites never leaves fewer of them on" {
+  var rng = random.new(5)
+  for _ in 0..30_000 {
+    capacity = 3 + rng.below(2)
+    jobs = List.filled_by(3 + rng.below(4), _ => {
+      List.filled_by(1 + rng.below(capacity - 1), _ => Int(rng.below(6)))
+    })
+
+    loaded = List.filled_by(capacity, _ => some(Int(rng.below(6))))
+    favorites = List.filled_by(2 + rng.below(3), _ => Int(rng.below(6)))
+    plain = athand.plan(jobs, itself, capacity, loaded)
+    favoring = athand.plan(jobs, itself, capacity, loaded, favorites)
+    expect favorites_on(favoring.final_layout(), favorites)
+      >= favorites_on(plain.final_layout(), favorites)
+
+    wishes = wishes_to_keep(jobs, capacity, loaded, favorites)
+    expect carry_out(favoring, jobs, capacity, loaded, wishes) == plain.load_count()
+  }
 }
 
 // These are too large to search, and take the binary search for savings several levels deep.
