@@ -1,7 +1,7 @@
 # Notes
 
 ## Open questions about the spec
-- Should a favorite stay even when that costs a load? The ticket for favorites says to give up other things first, but rule 3 says that no plan makes fewer loads, and the ticket doesn't lift it. With two places, k and x loaded and favorite k, the jobs `c x` take two loads if k stays, and one if it goes. Rule 3 wins on just those days, so here k goes. If favorites should win, rules 3, 5 and 7 would all have to change.
+None.
 
 ## Rules that must always hold
 1. Everything that a job needs is there when it runs, in the place where the plan says it is.
@@ -14,11 +14,12 @@
 8. The plan for a chosen order is exactly the one that I'd get by listing the jobs in that order myself, with the same favorites.
 9. A favorite is only loaded for a job that needs it.
 10. Naming favorites never gets work refused, and never changes a refusal.
+11. Naming favorites never costs a load, and never leaves fewer of them on at the end than naming none.
 
 ## Other rules
 - A thing that a job lists twice takes one place.
 - Empty places are filled from the lowest number up. Among things that are needed equally far ahead, or never again, favorites go last, and otherwise the one in the lowest place goes first.
-- When a place has to be emptied, anything that isn't a favorite and that the job doesn't need goes ahead of a favorite. Within each kind, what's needed furthest ahead goes first. If doing that all day would cost a load, then all day what's needed furthest ahead goes first, and favorites only win ties.
+- When a place has to be emptied, anything that isn't a favorite and that the job doesn't need goes ahead of a favorite. Within each kind, what's needed furthest ahead goes first. If doing that all day would cost a load, or leave fewer favorites on at the end than letting them only win ties, then all day what's needed furthest ahead goes first, and favorites only win ties. The plan doesn't say which it did. A favorite that's in two places counts once.
 - The order of my favorites means nothing, and one that's named twice counts once. There may be more of them than places, and they needn't come up.
 - Favorites play no part in choosing the order, or in the table of extra places.
 - Two places can start with the same thing. Jobs use the first copy, and the others are spares that are never needed, and aren't favorites. A spare ties with a thing that's never needed again: from x, a, a, a job that needs a and b leaves b, a, a.

@@ -76,6 +76,7 @@ With no favorites, that leaves denim, white and mauve.
 - When a place has to be emptied, something that isn't a favorite is given up ahead of a favorite. What the job itself needs stays, and empty places are still filled first.
 - Among favorites, and among the other things, what's needed furthest ahead goes first.
 - **Favorites never cost a load.** If putting them first all day would, then on that day what's needed furthest ahead goes first, and favorites only win among things that are needed equally far ahead, or never again. With just black and mauve in two places, and jobs that need coral and then mauve, black comes off, since mauve would otherwise have to be loaded again.
+- **Naming favorites never leaves fewer of them on.** If putting them first all day would leave fewer on at the end than letting them only win ties, then on that day too they only win ties. A favorite that's in two places counts once. The plan doesn't say which kind of day it is.
 - A favorite is only loaded for a job that needs it, so one that comes off isn't put back for the evening.
 - The order of the list means nothing, and a thing that's named twice counts once. It may have more things than you have places, or things that never come up.
 - If two places start with the same favorite, only the first copy counts as one.
@@ -128,7 +129,8 @@ These hold with or without favorites. Where a call is said to end or not to pani
 **What's given up.** Taking off one of two copies doesn't count as giving a thing up.
 - With no favorites, what's given up is needed no sooner than anything that stays.
 - A favorite is only given up if everything loaded that isn't a favorite is needed by the next job. Among the favorites, and among the other things, what's needed furthest ahead goes first.
-- The exception is a day when some plan that follows that rule makes more than the fewest loads. Then, for that whole day, what's needed furthest ahead goes first, and favorites only win ties.
+- The exception is a day when some plan that follows that rule makes more than the fewest loads, or leaves fewer favorites on at the end. Then, for that whole day, what's needed furthest ahead goes first, and favorites only win ties.
+- No other plan for that order leaves more of the favorites on at the end, unless it makes more loads. So naming favorites never leaves fewer of them on than naming none.
 - Favorites change neither the number of loads nor the order that's chosen.
 
 **Schedules**

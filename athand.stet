@@ -88,8 +88,9 @@ Conflict is Shown {
 // Returns a plan with the fewest loads for the jobs in this order. `loaded` is the layout before
 // the first job. `needs` is called once for each job, in order.
 //
-// Other things are given up ahead of `favorites`. If doing that throughout would cost a load, then
-// favorites only win among things that are needed equally far ahead, or never again.
+// Other things are given up ahead of `favorites`. If doing that throughout would cost a load, or
+// leave fewer favorites on at the end, then they only win among things that are needed equally far
+// ahead, or never again.
 pub fn plan<Job, Thing: Key + Copy + Owned>(
   jobs: [Job],
   needs: fn(Job) -> List<Thing>,

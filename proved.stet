@@ -1,11 +1,14 @@
 // This file is only here for its proofs. A generic function is proved for the types that it's
 // given, so this gives it Text, Int and a record, with any needs at all.
-import ./athand { Before, Conflict, Refusal, Rush }
+import ./athand { Before, Conflict, Plan, Refusal, Rush }
 import ./core/machine
 import ./core/work { Work }
 import ./lemmas/replaying
 import ./lemmas/rivals
-import ./rules { all_fits, can_be_kept, changes_in, is_within }
+import ./rules {
+  all_fits, can_be_kept, can_be_made, changes_in, favorites_left, is_on, is_within, is_workable,
+  loads_in,
+}
 
 pub data Thread { maker: Text, shade: Int }
 
@@ -105,10 +108,33 @@ fn naming_favorites_loses_none<Thing: Key + Copy + Owned>(
   claim succeeds == all_fits(jobs, capacity, loaded)
   claim if succeeds { result }
 
-  plain = athand.plan(jobs, things => things, capacity, loaded).final_layout()
-  favoring = athand.plan(jobs, things => things, capacity, loaded, favorites).final_layout()
+  plain = athand.plan(jobs, things => things, capacity, loaded)
+  favoring = athand.plan(jobs, things => things, capacity, loaded, favorites)
+  prove is_workable(plain.start, plain.steps, jobs.map(things => things), capacity)
+  prove is_workable(favoring.start, favoring.steps, jobs.map(things => things), capacity)
+  prove loads_in(plain.steps) <= loads_in(favoring.steps)
+  count_on(favoring, capacity, favorites) >= count_on(plain, capacity, favorites)
+}
+
+// How many different favorites a plan's final layout has.
+fn count_on<Thing: Key + Copy + Owned>(
+  plan: Plan<Thing>,
+  capacity: Size,
+  favorites: [Thing],
+) -> Int {
+  proved require plan.start.size <= capacity
+    and can_be_made(plan.start, changes_in(plan.steps), capacity)
+  claim result == favorites_left(plan.start, plan.steps, capacity, Set.of(favorites))
+
+  layout = plan.final_layout()
   different = Set.of(favorites).keys()
-  different.count(thing => favoring.has(thing)) >= different.count(thing => plain.has(thing))
+  proof replaying.stays_within(plan.start, changes_in(plan.steps), [], capacity)
+  proof count_same(
+    different,
+    thing => layout.has(thing),
+    thing => is_on(plan.start, changes_in(plan.steps), capacity, thing),
+  )
+  different.count(thing => layout.has(thing))
 }
 
 // Whether the order that's chosen with favorites is the one that's chosen without.

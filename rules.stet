@@ -223,22 +223,24 @@ pub spec fn gives_up_the_furthest<Thing: Key>(
 }
 
 // Whether a plan gives up other things ahead of favorites. If a plan that does so takes more loads,
-// it's enough to do that in ties.
-pub spec fn spares_favorites<Thing: Key>(
+// or leaves fewer favorites on, it's enough to do that in ties.
+pub spec fn spares_favorites<Thing: Key + Copy>(
   start: [Thing?],
   steps: [Step<Thing>],
   needs: [List<Thing>],
   capacity: Int,
   favorites: Set<Thing>,
 ) -> Bool {
-  would_cost_a_load = any other: List<Step<Thing>> {
+  left = favorites_left(start, steps, capacity, favorites)
+  would_be_worse = any other: List<Step<Thing>> {
     is_workable(start, other, needs, capacity)
       and gives_up_the_furthest(start, other, needs, capacity, favorites, ties_only: false)
-      and loads_in(other) > loads_in(steps)
+      and (loads_in(other) > loads_in(steps)
+        or favorites_left(start, other, capacity, favorites) < left)
   }
 
   gives_up_the_furthest(start, steps, needs, capacity, favorites, ties_only: false)
-    or (would_cost_a_load
+    or (would_be_worse
       and gives_up_the_furthest(start, steps, needs, capacity, favorites, ties_only: true))
 }
 

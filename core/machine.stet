@@ -6,10 +6,12 @@ import ../athand { Change, Step }
 import ../lemmas/counting
 import ../lemmas/fewest { is_unbeaten }
 import ../lemmas/replaying
-import ../lemmas/swaps { can_go, is_best_swap }
+import ../lemmas/rivals
+import ../lemmas/swaps { can_go, is_best_swap, next_want }
 import ../rules {
-  are_sparing, can_be_made, changes_in, gives_up_the_furthest, held_after, held_in, is_fewest,
-  is_layout_after, is_sparing, loads_in, next_need, serves_each_job, spares_favorites,
+  are_sparing, can_be_made, changes_in, favorites_left, gives_up_the_furthest, held_after, held_in,
+  is_fewest, is_layout_after, is_on, is_sparing, leaves_the_most, loads_in, next_need,
+  serves_each_job, spares_favorites,
 }
 import ./lookahead { Lookahead, are_next_needs }
 import ./ranking { Ranking }
@@ -27,21 +29,28 @@ type Machine<Thing: Key> {
   claim every place in 0..@full_below { @layout[place] is not none }
   claim every thing, place in @place_of { held_in(@layout, place) == thing }
 
+// One way through the day, and how many different favorites it leaves on.
+type Run<Thing: Key> { steps: List<Step<Thing>>, favorites_left: Int }
+
 // Returns a step for each job. Other things are given up ahead of favorites, unless that would cost
-// a load. Then favorites only win ties, which never does.
+// a load or leave fewer favorites on. Then favorites only win ties, which never does either.
 pub fn run<Thing: Key + Copy + Owned>(work: Work<Thing>, favorites: [Thing]) -> List<Step<Thing>> {
   claim serves_each_job(work.start, result, work.needs)
   claim can_be_made(work.start, changes_in(result), work.capacity)
   claim is_fewest(loads_in(result), work.needs, work.capacity, work.start)
   claim spares_favorites(work.start, result, work.needs, work.capacity, Set.of(favorites))
+  claim leaves_the_most(work.start, result, work.needs, work.capacity, Set.of(favorites))
   claim never panics
   claim terminates
 
   named = Set.of(favorites)
   favoring = run_once(work, named, ties_only: false)
-  if named.is_empty() { return favoring }
+  if named.is_empty() { return favoring.steps }
   cheapest = run_once(work, named, ties_only: true)
-  if count_loads(favoring) <= count_loads(cheapest) { favoring } else { cheapest }
+  is_as_good = count_loads(favoring.steps) <= count_loads(cheapest.steps)
+    and favoring.favorites_left >= cheapest.favorites_left
+
+  if is_as_good { favoring.steps } else { cheapest.steps }
 }
 
 // Unlike `load_count`, this can't overflow, so planning is still proved not to panic.
@@ -55,27 +64,36 @@ fn run_once<Thing: Key + Copy + Owned>(
   work: Work<Thing>,
   favorites: Set<Thing>,
   ties_only: Bool,
-) -> List<Step<Thing>> {
+) -> Run<Thing> {
   spec furthest_goes_first = ties_only or favorites.is_empty()
 
-  claim serves_each_job(work.start, result, work.needs)
-  claim can_be_made(work.start, changes_in(result), work.capacity)
+  claim serves_each_job(work.start, result.steps, work.needs)
+  claim can_be_made(work.start, changes_in(result.steps), work.capacity)
   claim if furthest_goes_first {
-    is_fewest(loads_in(result), work.needs, work.capacity, work.start)
+    is_fewest(loads_in(result.steps), work.needs, work.capacity, work.start)
   }
 
-  claim gives_up_the_furthest(work.start, result, work.needs, work.capacity, favorites, ties_only)
+  claim if furthest_goes_first {
+    leaves_the_most(work.start, result.steps, work.needs, work.capacity, favorites)
+  }
+
+  claim gives_up_the_furthest(
+    work.start, result.steps, work.needs, work.capacity, favorites, ties_only,
+  )
+  claim result.favorites_left == favorites_left(work.start, result.steps, work.capacity, favorites)
   claim never panics
   claim terminates
 
   ahead = Lookahead.new(work.needs)
   var machine = Machine.new(work, favorites, ahead.first), steps = List<Step<Thing>>()
-  proof fewest.at_start(work, machine.place_of)
+  proof fewest.at_start(work, favorites, machine.place_of)
   for job, things in work.needs {
     // The machine shows where the steps so far lead, and those keep each of the claims above.
     invariant machine.is_at(work, favorites, job) and machine.follows(work.start, changes_in(steps))
     invariant serves_each_job(work.start, steps, work.needs[..job])
-    invariant if furthest_goes_first { is_unbeaten(work, job, machine.place_of, loads_in(steps)) }
+    invariant if furthest_goes_first {
+      is_unbeaten(work, favorites, job, machine.place_of, loads_in(steps))
+    }
 
     // Whether or not that makes the fewest loads, each step gave up what was first to go.
     invariant gives_up_the_furthest(
@@ -92,7 +110,9 @@ fn run_once<Thing: Key + Copy + Owned>(
       invariant machine.follows(work.start, changes_in(steps) + changes)
       invariant places.size == at
       invariant every i in 0..at { machine.place_of.get(things[i]) == places[i] }
-      invariant if furthest_goes_first { is_unbeaten(work, job, machine.place_of, loads) }
+      invariant if furthest_goes_first {
+        is_unbeaten(work, favorites, job, machine.place_of, loads)
+      }
 
       // Each of this job's changes so far gave up what was first to go.
       invariant are_sparing(
@@ -115,7 +135,7 @@ fn run_once<Thing: Key + Copy + Owned>(
       spec layout = machine.layout
       change = machine.load(work, favorites, ties_only, job, thing)
       proof if furthest_goes_first {
-        fewest.after_swap(work, job, before, loads, machine.place_of, change)
+        fewest.after_swap(work, favorites, job, before, loads, machine.place_of, change)
       }
 
       proof replaying.stays_sparing(
@@ -135,14 +155,23 @@ fn run_once<Thing: Key + Copy + Owned>(
     }
 
     proof if furthest_goes_first {
-      fewest.after_job(work, job, machine.place_of, loads_in(steps) + changes.size)
+      fewest.after_job(work, favorites, job, machine.place_of, loads_in(steps) + changes.size)
     }
 
     machine.finish(work, favorites, job, places, ahead.next[job])
     steps.push(Step { changes, places })
   }
 
-  steps
+  proof count_same(
+    favorites.keys(),
+    thing => machine.place_of.has(thing),
+    thing => is_on(work.start, changes_in(steps), work.capacity, thing),
+  )
+  proof if furthest_goes_first {
+    rivals.leave_no_more(work.start, steps, work.needs, work.capacity, favorites)
+  }
+
+  Run { steps, favorites_left: favorites.keys().count(thing => machine.place_of.has(thing)) }
 }
 
 // If several places start with the same thing, jobs use the first. The rest are never needed, and
@@ -189,7 +218,7 @@ fn Machine.load<Thing: Key + Copy + Owned>(
   proved require work.needs[job].has(thing) and not @place_of.has(thing)
   claim @is_at(work, favorites, job)
   claim if ties_only or favorites.is_empty() {
-    is_best_swap(work, job, old @place_of, @place_of, result)
+    is_best_swap(work, favorites, job, old @place_of, @place_of, result)
   }
 
   claim result.place < @capacity and result.remove == held_in(old @layout, result.place)
@@ -203,7 +232,7 @@ fn Machine.load<Thing: Key + Copy + Owned>(
     if (old @place_of).get(other) is some(place) { @place_of.get(other) == place }
   }
 
-  proof swaps.keeps_the_jobs_needs(work, job, @place_of, thing)
+  proof swaps.keeps_the_jobs_needs(work, favorites, job, @place_of, thing)
 
   // The job fits and needs something, so there's at least one place.
   proof counting.subset_is_no_larger([thing], SpecSet.of(work.needs[job]).keys())
@@ -357,7 +386,7 @@ spec fn Machine.is_full_and_furthest(self, place: Size) -> Bool {
     and every due in @ranking.due { due <= @ranking.due[place] }
 }
 
-// If even the furthest thing is needed again, there are no spares, so each place has a different
+// If even the furthest thing is wanted again, there are no spares, so each place has a different
 // one.
 proof fn furthest_can_go<Thing: Key + Copy>(
   machine: Machine<Thing>,
@@ -368,9 +397,13 @@ proof fn furthest_can_go<Thing: Key + Copy>(
 ) {
   require machine.is_at(work, favorites, job)
   require machine.place_of.get(thing) is some(place) and machine.is_full_and_furthest(place)
-  claim can_go(work, job, machine.place_of, thing)
+  require not favorites.has(thing) or every place, due in machine.ranking.due {
+    machine.ranking.is_favorite[place] or due < work.needs.size
+  }
 
-  if next_need(work.needs, job, thing) < work.needs.size {
+  claim can_go(work, favorites, job, machine.place_of, thing)
+
+  if next_want(work, favorites, job, thing) <= work.needs.size {
     pigeonhole(machine.layout, held => held else thing, machine.place_of.keys())
   }
 }

@@ -4,7 +4,8 @@
 
 import ../athand { Change, Step }
 import ../rules {
-  Rival, changes_in, held_after, is_enough, is_within, is_workable, loads_in, rival_loads,
+  Rival, changes_in, favorites_left, held_after, is_enough, is_on, is_rival, is_within, is_workable,
+  leaves_the_most, loads_in, rival_loads,
 }
 import ./counting { count_within }
 import ./replaying { stays_within }
@@ -29,13 +30,68 @@ pub proof fn include_plan<Thing: Key>(
   claim is_enough(loads_in(steps), needs, capacity, start)
 
   rival = Rival { held: as_rival(start, steps, capacity) }
-  prove every job in 0..steps.size {
-    every thing in needs[job] { rival.held[job].has(thing) }
-  } by {
-    stays_within(start, changes_in(steps[..job + 1]), changes_in(steps[job + 1..]), capacity)
-  }
-
+  is_a_rival(start, steps, needs, capacity)
+  prove is_rival(rival.held, needs, capacity)
   is_charged_no_more(start, steps, capacity)
+}
+
+// Whether a rival has to make a load more than `loads` for each favorite that it leaves on beyond
+// `left`.
+pub spec fn pays_to_leave_more<Thing: Key + Copy>(
+  loads: Int,
+  left: Int,
+  needs: [List<Thing>],
+  capacity: Int,
+  start: [Thing?],
+  favorites: Set<Thing>,
+) -> Bool {
+  every rival: Rival<Thing> {
+    if is_rival(rival.held, needs, capacity) and rival.held.last() is some(last) {
+      favorites.keys().count(x => last.has(x)) <= left + rival_loads(start, rival.held) - loads
+    }
+  }
+}
+
+pub proof fn leave_no_more<Thing: Key + Copy>(
+  start: [Thing?],
+  steps: [Step<Thing>],
+  needs: [List<Thing>],
+  capacity: Size,
+  favorites: Set<Thing>,
+) {
+  require steps.size == needs.size
+  require pays_to_leave_more(
+    loads_in(steps),
+    favorites_left(start, steps, capacity, favorites),
+    needs,
+    capacity,
+    start,
+    favorites,
+  )
+  claim leaves_the_most(start, steps, needs, capacity, favorites)
+
+  prove every other: List<Step<Thing>> {
+    if is_workable(start, other, needs, capacity) and loads_in(other) <= loads_in(steps) {
+      favorites_left(start, other, capacity, favorites)
+        <= favorites_left(start, steps, capacity, favorites)
+    }
+  } by {
+    if needs.is_empty() {
+      prove other == steps
+    } else {
+      rival = Rival { held: as_rival(start, other, capacity) }
+      is_a_rival(start, other, needs, capacity)
+      is_charged_no_more(start, other, capacity)
+      last = rival.held[needs.size - 1]
+      prove last == things_held(start, changes_in(other), capacity)
+      count_within(
+        favorites.keys(),
+        x => is_on(start, changes_in(other), capacity, x),
+        favorites.keys(),
+        x => last.has(x),
+      )
+    }
+  }
 }
 
 // Only the things that a layout starts with matter, and not how many empty places it lists.
@@ -80,6 +136,22 @@ spec fn things_held<Thing: Key>(
   lower = things_held(start, changes, places - 1)
   thing = held_after(start, changes, places - 1) else return lower
   if lower.has(thing) { lower } else { lower + [thing] }
+}
+
+proof fn is_a_rival<Thing: Key>(
+  start: [Thing?],
+  steps: [Step<Thing>],
+  needs: [List<Thing>],
+  capacity: Size,
+) {
+  require is_workable(start, steps, needs, capacity)
+  claim is_rival(as_rival(start, steps, capacity), needs, capacity)
+
+  prove every job in 0..steps.size {
+    every thing in needs[job] { as_rival(start, steps, capacity)[job].has(thing) }
+  } by {
+    stays_within(start, changes_in(steps[..job + 1]), changes_in(steps[job + 1..]), capacity)
+  }
 }
 
 proof fn is_charged_no_more<Thing: Key>(start: [Thing?], steps: [Step<Thing>], capacity: Size) {

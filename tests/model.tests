@@ -206,7 +206,7 @@ test "a busy day gets the best plan" {
 }
 
 // On a long day, putting favorites first nearly always costs a load. On these it often doesn't.
-test "a short day keeps its favorites, unless that costs a load" {
+test "a short day puts its favorites first, unless that costs a load or a favorite" {
   var rng = random.new(4), clashes = 0
   for _ in 0..1_000 {
     capacity = 2 + rng.below(3)
