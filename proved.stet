@@ -1,5 +1,5 @@
 // This file is only here for its proofs. A generic function is proved for the types that it's
-// given, so this gives it Text, Int and a record, with any needs at all.
+// given, so this gives it Text, Int, a record and both kinds of byte, with any needs at all.
 import ./athand { Before, Conflict, Plan, Refusal, Rush }
 import ./core/machine
 import ./core/work { Work }
@@ -180,6 +180,29 @@ pub fn with_records(
   capacity: Size,
   loaded: [Thread?],
   favorites: [Thread],
+  befores: [Before],
+  rushes: [Rush],
+) fails Refusal | Conflict {
+  use_every_call(jobs, capacity, loaded, favorites, befores, rushes)
+}
+
+// A proof that holds for wider numbers may not be found for bytes.
+pub fn with_bytes(
+  jobs: [List<u8>],
+  capacity: Size,
+  loaded: [u8?],
+  favorites: [u8],
+  befores: [Before],
+  rushes: [Rush],
+) fails Refusal | Conflict {
+  use_every_call(jobs, capacity, loaded, favorites, befores, rushes)
+}
+
+pub fn with_signed_bytes(
+  jobs: [List<i8>],
+  capacity: Size,
+  loaded: [i8?],
+  favorites: [i8],
   befores: [Before],
   rushes: [Rush],
 ) fails Refusal | Conflict {
