@@ -15,6 +15,7 @@ None.
 9. A favorite is only loaded for a job that needs it.
 10. Naming favorites never gets work refused, and never changes a refusal.
 11. Naming favorites never costs a load, and never leaves fewer of them on at the end than naming none.
+12. A program whose things are whole numbers of any size can be released.
 
 ## Other rules
 - A thing that a job lists twice takes one place.

@@ -11,6 +11,7 @@
 // `stet doc core/savings.stet --code` prints this file without its proofs.
 
 import ../lemmas/costs { counts_loads }
+import ../lemmas/counting
 import ../lemmas/nesting { is_taken_with }
 import ../lemmas/picking { picked }
 import ../lemmas/settled { Outcome, has_room, is_blocked, is_settled, open_at }
@@ -127,6 +128,7 @@ fn Survey.of<Thing: Key + Copy + Owned>(work: Work<Thing>) -> Survey {
   }
 
   proof waits.needs_have_room(work, taken)
+  proof counting.keys_are_listed(idle_from)
   proof waits.all_have_room(work, gaps, taken, idle_from.keys())
   spec unsorted = gaps
   gaps.sort_by_int(gap => gap.from)

@@ -11,7 +11,7 @@
 import ../athand { Change }
 import ../core/work { Work }
 import ../rules { Rival, is_fewest, is_rival, rival_loads }
-import ./counting { count_within }
+import ./counting { count_within, keys_are_listed }
 import ./rivals { pays_to_leave_more }
 import ./swaps { can_go, is_best_swap, next_want }
 
@@ -97,6 +97,7 @@ pub proof fn at_start<Thing: Key + Copy>(
   require every thing: Thing { held.has(thing) == work.start.has(thing) }
   claim is_unbeaten(work, favorites, 0, held, 0)
 
+  keys_are_listed(held)
   if work.needs.size > 0 {
     prove every rival: Rival<Thing> {
       if is_rival(rival.held, work.needs, work.capacity) {
