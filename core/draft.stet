@@ -5,9 +5,10 @@
 import ./conditions { Conditions, by_deadline }
 import ./numbered { Numbered }
 
-// To keep each choice quick, a larger machine is treated as one of this size, and a job's needs
-// beyond this many are taken to be loads.
-const most_held = 256
+// To keep each choice quick, a large machine is treated as a smaller one. It still has this many
+// places, and as far as the effort allows, room for this many of the widest job.
+const fewest_places = 256
+const jobs_with_room = 4
 
 // This takes about two seconds, and only a long list uses it all.
 const usual_effort = 600_000_000
@@ -21,6 +22,8 @@ type Draft {
   uses_left: List<Int>,     // For each thing, the jobs that need it and aren't placed.
   held: List<Size>,         // The most recently used comes first.
   is_held: List<Bool>,
+  // For each kind, the last turn for which its cost was worked out.
+  costed_for: List<Int>,
 
   // These may also list kinds that are no longer ready.
   ready_kinds: List<Size>,
@@ -34,15 +37,18 @@ pub fn order(jobs: Numbered, conditions: Conditions, effort: Size = usual_effort
 
   job_count = jobs.needs.size
   due = by_deadline(conditions.deadline)
+  effort_each = effort / max(job_count, 1)
+  widest = jobs.needs.map(things => things.size).max() else 0
+  places = min(jobs.capacity, max(fewest_places, min(jobs_with_room * widest, effort_each)))
   var draft = Draft.new(jobs, conditions), backward = List<Size>()
   for turn in reverse 0..job_count {
     invariant draft.is_for(jobs) and are_below(backward, job_count)
 
     for job in due[turn + 1] { draft.end_a_wait(jobs, job) }
-    kind = try draft.choose(jobs, backward.last(), effort / job_count)
+    kind = try draft.choose(jobs, backward.last(), turn, effort_each)
     job = try draft.ready[kind].pop()
     backward.push(job)
-    draft.hold(jobs, job)
+    draft.hold(jobs, job, places)
     for first in conditions.earlier[job] { draft.end_a_wait(jobs, first) }
   }
 
@@ -70,6 +76,7 @@ fn Draft.new(jobs: Numbered, conditions: Conditions) -> Draft {
     uses_left,
     held: [],
     is_held: List.filled(thing_count, false),
+    costed_for: List.filled(job_count, job_count),
     ready_kinds: [],
     ready_kinds_with: List.filled(thing_count, List<Size>()),
   }
@@ -91,11 +98,12 @@ fn Draft.end_a_wait(edit self, jobs: Numbered, job: Size) {
 }
 
 // Returns a kind that's ready: the last job's if it can, or else the best that it finds.
-fn Draft.choose(edit self, jobs: Numbered, last_job: Size?, effort: Size) -> Size? {
+fn Draft.choose(edit self, jobs: Numbered, last_job: Size?, turn: Size, effort: Size) -> Size? {
   proved require @is_for(jobs) and if last_job is some(job) { job < jobs.needs.size }
   claim @is_for(jobs) and if result is some(kind) { kind < jobs.needs.size }
 
-  if last_job is some(job) and not @ready[@kind_of[job]].is_empty() { return @kind_of[job] }
+  job = last_job else return @ready_kinds.min_by(kind => sharing(jobs.needs[kind], @uses_left))
+  if not @ready[@kind_of[job]].is_empty() { return @kind_of[job] }
   while @ready[try @ready_kinds.last()].is_empty() { @ready_kinds.pop() }
   var best = try @ready_kinds.last(), best_cost = cost(jobs.needs[best], @is_held)
   var effort_left: Int = effort
@@ -111,6 +119,9 @@ fn Draft.choose(edit self, jobs: Numbered, last_job: Size?, effort: Size) -> Siz
         continue
       }
 
+      // Wide jobs come up under many of the things that are held.
+      effort_left -= 1
+      if replace(edit @costed_for[kind], turn) == turn { continue }
       kind_cost = cost(jobs.needs[kind], @is_held)
       if kind_cost.0 == 0 { return kind }
       if kind_cost < best_cost { (best, best_cost) = (kind, kind_cost) }
@@ -121,16 +132,24 @@ fn Draft.choose(edit self, jobs: Numbered, last_job: Size?, effort: Size) -> Siz
   best
 }
 
+// How many jobs need one of these things, on average. The draft starts where that's lowest, since
+// from the middle of a run of similar jobs it would have to come back for the other half.
+fn sharing(things: [Size], uses_left: [Int]) -> Int {
+  proved require are_below(things, uses_left.size)
+
+  things.sum(thing => uses_left[thing]) / max(things.size, 1)
+}
+
 // Among jobs that add as many loads, the larger goes first, since the smaller is likelier to fit in
 // for nothing later.
 fn cost(things: [Size], is_held: [Bool]) -> (Int, Int) {
   proved require are_below(things, is_held.size)
 
-  (things.size - things.first_items(most_held).count(thing => is_held[thing]), -things.size)
+  (things.count(thing => not is_held[thing]), -things.size)
 }
 
 // Loads a job's needs. It drops what's never needed again, and then what was used longest ago.
-fn Draft.hold(edit self, jobs: Numbered, job: Size) {
+fn Draft.hold(edit self, jobs: Numbered, job: Size, places: Size) {
   proved require @is_for(jobs) and job < jobs.needs.size
   claim @is_for(jobs)
 
@@ -140,10 +159,15 @@ fn Draft.hold(edit self, jobs: Numbered, job: Size) {
     @is_held[thing] = false
   }
 
-  var held = things + @held.filter(thing => @is_held[thing])
+  // The jobs that need a rare thing are the likeliest to resemble this one, so `choose` should see
+  // those before its effort runs out.
+  var rarest_first = things.map(thing => (@uses_left[thing], thing))
+  rarest_first.sort_by_int(((uses, _)) => uses)
+
+  var held = rarest_first.map(((_, thing)) => thing) + @held.filter(thing => @is_held[thing])
   for thing in @held { @is_held[thing] = false }
   held.retain(thing => @uses_left[thing] > 0)
-  held.truncate(min(jobs.capacity, most_held))
+  held.truncate(places)
   for thing in held { @is_held[thing] = true }
   @held = held
 }
@@ -164,6 +188,7 @@ spec fn Draft.is_for(self, jobs: Numbered) -> Bool {
   @kind_of.size == job_count
     and @waits.size == job_count
     and @ready.size == job_count
+    and @costed_for.size == job_count
     and @uses_left.size == thing_count
     and @is_held.size == thing_count
     and @ready_kinds_with.size == thing_count
