@@ -1,5 +1,5 @@
 // Checks how few loads long lists get, on days whose best order is known.
-import athand
+import athand { Before, Rush }
 import random
 
 // Job i needs `width` numbers in a row. The rows start `step` apart, and are listed out of order.
@@ -33,4 +33,68 @@ test "overlapping rows come within a fifth of the best, however wide they are" {
     chosen = athand.schedule(jobs, job => job, width + rng.below(longest_step))
     expect chosen.plan.load_count() <= best + best / 5
   }
+}
+
+data Day {
+  jobs: List<List<Int>> = [],
+  capacity: Size = 6,
+  loaded: List<Int?> = [],
+  befores: List<Before> = [],
+  rushes: List<Rush> = [],
+}
+
+// The loads in the chosen order, and the loads as listed.
+fn Day.outcome(self) -> (Int, Int) {
+  chosen = athand.schedule(@jobs, job => job, @capacity, @loaded, @befores, @rushes)
+  (chosen.plan.load_count(), chosen.listed_loads)
+}
+
+// Adds a job for each color, with each before the next.
+fn Day.add_patch(edit self, colors: [Int]) {
+  for at, color in colors {
+    if at > 0 {
+      @befores.push(Before { first: @jobs.size - 1, then: @jobs.size })
+    }
+
+    @jobs.push([color])
+  }
+}
+
+const white = -1
+
+// Every backing color is made with every lettering color.
+fn patches(letterings: Size, backings: Size) -> Day {
+  var day = Day {}
+  for lettering in 0..letterings {
+    for backing in 0..backings { day.add_patch([backing, 1_000 + lettering]) }
+  }
+
+  day
+}
+
+fn bordered_patches() -> Day {
+  var day = Day {}
+  for number in 0..1_000 {
+    day.add_patch([number % 10, 10 + number / 10 % 10, 20 + number / 100])
+  }
+
+  day
+}
+
+test "patches load each color once" {
+  expect patches(10, 50).outcome() == (60, 470)
+  expect patches(5, 10).outcome() == (15, 35)
+  expect patches(100, 100).outcome() == (200, 9_699)
+}
+
+test "patches with borders load each color once" {
+  expect bordered_patches().outcome() == (30, 774)
+}
+
+test "patches that all need white come within a tenth of the best, even with a rush" {
+  var day = patches(10, 50)
+  for edit job in day.jobs { job.push(white) }
+  if each(false, true) { day.rushes.push(Rush { job: 999, within: 2 }) }
+  (loads, listed_loads) = day.outcome()
+  expect loads <= 67 and listed_loads == 481
 }
