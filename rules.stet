@@ -497,3 +497,53 @@ pub spec fn is_the_conflict(
     }
   }
 }
+
+// Whether each job has a number, and jobs that share a thing have the same one.
+pub spec fn splits_no_family<Thing: Key>(numbers: [Size], needs: [List<Thing>]) -> Bool {
+  numbers.size == needs.size and every one, things in needs {
+    every other, others in needs {
+      every thing in things { not others.has(thing) or numbers[one] == numbers[other] }
+    }
+  }
+}
+
+// Whether two jobs are the same, or share a thing, directly or through other jobs.
+pub spec fn are_family<Thing: Key>(needs: [List<Thing>], one: Int, other: Int) -> Bool {
+  0 <= one < needs.size and 0 <= other < needs.size and every numbers: List<Size> {
+    if splits_no_family(numbers, needs) { numbers[one] == numbers[other] }
+  }
+}
+
+// The things that the jobs with this number need.
+pub spec fn things_of<Thing: Key>(
+  numbers: [Size],
+  needs: [List<Thing>],
+  number: Size,
+) -> SpecSet<Thing> {
+  require numbers.size == needs.size
+
+  SpecSet.of(
+    range_list(0, needs.size).filter(job => numbers[job] == number).flat_map(job => needs[job])
+  )
+}
+
+// Whether each family has a number of its own, its things all fit together, and the befores let the
+// families run from the lowest number up.
+pub spec fn lines_up_families<Thing: Key>(
+  numbers: [Size],
+  needs: [List<Thing>],
+  capacity: Int,
+  befores: [Before],
+) -> Bool {
+  splits_no_family(numbers, needs)
+    and (every one, number in numbers {
+      every other in 0..needs.size { numbers[other] != number or are_family(needs, one, other) }
+    })
+    and (every number in numbers { things_of(numbers, needs, number).size() <= capacity })
+    and are_all_known(needs.size, befores, [])
+    and every before in befores { numbers[before.first] <= numbers[before.then] }
+}
+
+pub spec fn count_things<Thing: Key>(needs: [List<Thing>]) -> Int {
+  SpecSet.of(needs.flat_map(things => things)).size()
+}

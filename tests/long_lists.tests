@@ -98,3 +98,58 @@ test "patches that all need white come within a tenth of the best, even with a r
   (loads, listed_loads) = day.outcome()
   expect loads <= 67 and listed_loads == 481
 }
+
+// The same day, listed in another order.
+fn Day.shuffled(self, edit rng: random.Rng) -> Day {
+  var position = List.filled_by(@jobs.size, job => job), jobs = copy @jobs
+  rng.shuffle(edit position)
+  for job, things in @jobs { jobs[position[job]] = things }
+  Day {
+    ..self,
+    jobs,
+    befores: @befores.map(b => Before { first: position[b.first], then: position[b.then] }),
+    rushes: @rushes.map(rush => Rush { ..rush, job: position[rush.job] }),
+  }
+}
+
+// Returns families that each fit, listed one after another, with befores that the list keeps. Each
+// job shares a thing with the one before it in its family, and a job with no needs is a family too.
+fn families(edit rng: random.Rng, count: Size, most_jobs: Size, capacity: Size) -> Day {
+  var day = Day { capacity }
+  for family in 0..count {
+    if rng.below(10) == 0 { day.jobs.push([]) }
+    colors = 1 + rng.below(capacity)
+    var shared = family * capacity
+    for _ in 0..1 + rng.below(most_jobs) {
+      job = [shared] + List.filled_by(rng.below(4), _ => family * capacity + rng.below(colors))
+      shared = job[rng.below(job.size)]
+      day.jobs.push(job)
+    }
+  }
+
+  for _ in 0..rng.below(2 * day.jobs.size) {
+    (first, then) = (rng.below(day.jobs.size), rng.below(day.jobs.size))
+    if first < then { day.befores.push(Before { first, then }) }
+  }
+
+  day
+}
+
+test "families that each fit and can run one after another load nothing twice" {
+  set_time_limit(120s)
+  (count, most_jobs, capacity, days) = each(
+    (4, 3, 3, 100),
+    (8, 8, 4, 20),
+    (40, 6, 1, 5),
+    (10, 200, 6, 3),
+    (3_000, 10, 6, 1),
+    (6, 3_000, 700, 1),
+  )
+
+  var rng = random.new(count)
+  for _ in 0..days {
+    var day = families(edit rng, count, most_jobs, capacity).shuffled(edit rng)
+    day.loaded = List.filled_by(rng.below(capacity + 1), _ => some(rng.below(count * capacity)))
+    expect day.outcome().0 <= Set.of(day.jobs.flat_map(job => job)).size
+  }
+}
