@@ -16,6 +16,7 @@ None.
 10. Naming favorites never gets work refused, and never changes a refusal.
 11. Naming favorites never costs a load, and never leaves fewer of them on at the end than naming none.
 12. A program whose things are whole numbers of any size can be released.
+13. With no rushes, families that each fit and can run one after another take no more loads than there are different things needed. Jobs are a family if they share a thing, directly or through other jobs.
 
 ## Other rules
 - A thing that a job lists twice takes one place.

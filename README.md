@@ -136,7 +136,8 @@ These hold with or without favorites. Where a call is said to end or not to pani
 **Schedules**
 - Every job runs exactly once, and every before and every rush is kept.
 - The plan is exactly the one that `plan` gives for the chosen order, with the same favorites. `listed_loads` is the loads in `plan`'s answer for your list.
-- If your list keeps the conditions, the chosen order takes fewer loads, or else is your own. How close it comes to the best is only tested.
+- If your list keeps the conditions, the chosen order takes fewer loads, or else is your own.
+- With no rushes, if each family's things all fit together and the befores let the families run one after another, the chosen order takes no more loads than there are different things needed. On other days, how close it comes to the best is only tested.
 - `schedule` refuses exactly when `plan` would, or when no order keeps the conditions. The refusal is the first that applies, with the details that are given above.
 - It always ends, and doesn't panic.
 

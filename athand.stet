@@ -19,7 +19,7 @@ import ./lemmas/rivals
 import ./rules {
   all_fits, as_listed, can_be_kept, is_the_conflict, keeps_conditions, can_be_made, changes_in,
   spares_favorites, is_fewest, is_layout_after, is_table_of_loads, is_the_reason, is_workable,
-  leaves_the_most, lines_up_families, count_things, loads_in, serves_each_job,
+  leaves_the_most, lines_up_families, all_things, loads_in, serves_each_job,
 }
 
 // Take `remove` out of the place, unless that's none, and then put `load` in.
@@ -198,7 +198,7 @@ pub fn schedule<Job, Thing: Key + Copy + Owned>(
   claim if succeeds and rushes.is_empty() {
     every numbers: List<Size> {
       if lines_up_families(numbers, wanted, capacity, befores) {
-        loads_in(result.plan.steps) <= count_things(wanted)
+        loads_in(result.plan.steps) <= all_things(wanted).size()
       }
     }
   }

@@ -514,6 +514,13 @@ pub spec fn are_family<Thing: Key>(needs: [List<Thing>], one: Int, other: Int) -
   }
 }
 
+// Whether each family has a number of its own.
+pub spec fn names_families<Thing: Key>(numbers: [Size], needs: [List<Thing>]) -> Bool {
+  splits_no_family(numbers, needs) and every one, number in numbers {
+    every other in 0..needs.size { numbers[other] != number or are_family(needs, one, other) }
+  }
+}
+
 // The things that the jobs with this number need.
 pub spec fn things_of<Thing: Key>(
   numbers: [Size],
@@ -521,29 +528,40 @@ pub spec fn things_of<Thing: Key>(
   number: Size,
 ) -> SpecSet<Thing> {
   require numbers.size == needs.size
+  claim every x: Thing {
+    result.has(x) == any job, things in needs { numbers[job] == number and things.has(x) }
+  }
 
-  SpecSet.of(
-    range_list(0, needs.size).filter(job => numbers[job] == number).flat_map(job => needs[job])
-  )
+  last = needs.last() else return SpecSet<Thing>()
+  others = things_of(numbers[..needs.size - 1], needs[..needs.size - 1], number)
+  if numbers[needs.size - 1] == number { others.union(SpecSet.of(last)) } else { others }
 }
 
-// Whether each family has a number of its own, its things all fit together, and the befores let the
-// families run from the lowest number up.
+pub spec fn each_fits<Thing: Key>(numbers: [Size], needs: [List<Thing>], capacity: Int) -> Bool {
+  numbers.size == needs.size
+    and every number in numbers { things_of(numbers, needs, number).size() <= capacity }
+}
+
+// Whether each family's things all fit together, and the befores let the families run one after
+// another, from the lowest number up.
 pub spec fn lines_up_families<Thing: Key>(
   numbers: [Size],
   needs: [List<Thing>],
   capacity: Int,
   befores: [Before],
 ) -> Bool {
-  splits_no_family(numbers, needs)
-    and (every one, number in numbers {
-      every other in 0..needs.size { numbers[other] != number or are_family(needs, one, other) }
-    })
-    and (every number in numbers { things_of(numbers, needs, number).size() <= capacity })
+  names_families(numbers, needs)
+    and each_fits(numbers, needs, capacity)
     and are_all_known(needs.size, befores, [])
     and every before in befores { numbers[before.first] <= numbers[before.then] }
 }
 
-pub spec fn count_things<Thing: Key>(needs: [List<Thing>]) -> Int {
-  SpecSet.of(needs.flat_map(things => things)).size()
+// The different things that the jobs need.
+pub spec fn all_things<Thing: Key>(needs: [List<Thing>]) -> SpecSet<Thing> {
+  claim every things in needs {
+    every x in things { result.has(x) }
+  }
+
+  last = needs.last() else return SpecSet<Thing>()
+  all_things(needs[..needs.size - 1]).union(SpecSet.of(last))
 }

@@ -26,6 +26,10 @@ pub fn Conditions.new(job_count: Size, befores: [Before], rushes: [Rush]) -> Con
   claim if fails conflict { is_the_conflict(conflict, job_count, befores, rushes) }
   claim if succeeds { result.earlier.size == job_count }
   claim if succeeds {
+    lists_befores(result.earlier, befores) and lists_rushes(result.deadline, rushes)
+  }
+
+  claim if succeeds {
     every order: List<Size> {
       is_allowed(order, result.earlier, result.deadline)
         == keeps_conditions(order, job_count, befores, rushes)

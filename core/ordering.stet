@@ -5,11 +5,13 @@
 // the same answer.
 
 import ../athand { Plan, Schedule, Step }
+import ../lemmas/kinship { follows }
 import ../lemmas/rivals
 import ../lemmas/tables { is_allowed }
-import ../rules { is_fewest, is_workable, loads_in }
+import ../rules { all_things, each_fits, is_fewest, is_workable, loads_in, names_families }
 import ./conditions { Conditions }
 import ./draft
+import ./families
 import ./machine
 import ./numbered { Numbered }
 import ./polish
@@ -24,6 +26,11 @@ pub fn choose<Thing: Key + Copy + Owned>(
   proved require conditions.earlier.size == work.needs.size
   claim is_sound(result, work, conditions)
   claim result.listed_loads == loads_in(machine.run(work, []))
+  claim every numbers: List<Size> {
+    if is_neat(numbers, work, conditions) {
+      loads_in(result.plan.steps) <= all_things(work.needs).size()
+    }
+  }
 
   job_count = work.needs.size
   as_listed = plan_of(work)
@@ -38,6 +45,8 @@ pub fn choose<Thing: Key + Copy + Owned>(
     best.order = conditions.some_order
     best.plan = plan_of(work.reordered(best.order))
   }
+
+  consider_families(edit best, work, conditions)
 
   held = Set.of(work.start.filter_map(thing => thing))
   jobs = Numbered.new(work.needs, work.capacity, thing => held.has(thing))
@@ -79,6 +88,34 @@ pub fn replan<Thing: Key + Copy + Owned>(
   chosen.plan.steps = steps
 }
 
+fn consider_families<Thing: Key + Copy + Owned>(
+  edit best: Schedule<Thing>,
+  work: Work<Thing>,
+  conditions: Conditions,
+) {
+  proved require conditions.earlier.size == work.needs.size and is_sound(best, work, conditions)
+  claim is_sound(best, work, conditions) and best.listed_loads == old best.listed_loads
+  claim every numbers: List<Size> {
+    if is_neat(numbers, work, conditions) {
+      loads_in(best.plan.steps) <= all_things(work.needs).size()
+    }
+  }
+
+  proposal = families.order(work.needs, conditions)
+  spec proposed = proposal
+  consider(edit best, proposal, work, conditions)
+  prove every numbers: List<Size> {
+    if is_neat(numbers, work, conditions) {
+      loads_in(best.plan.steps) <= all_things(work.needs).size()
+    }
+  } by {
+    if proposed is some(order) {
+      prove is_allowed(order, conditions.earlier, conditions.deadline)
+      kinship.load_nothing_twice(work, order, numbers)
+    }
+  }
+}
+
 // Takes an order in place of the best so far, if it keeps the conditions and takes no more loads.
 // The caller's own order only gives way to one that saves a load.
 fn consider<Thing: Key + Copy + Owned>(
@@ -89,6 +126,16 @@ fn consider<Thing: Key + Copy + Owned>(
 ) {
   proved require conditions.earlier.size == work.needs.size and is_sound(best, work, conditions)
   claim is_sound(best, work, conditions) and best.listed_loads == old best.listed_loads
+  claim loads_in(best.plan.steps) <= loads_in(old best.plan.steps)
+  claim if old proposal is some(order)
+      and is_allowed(order, conditions.earlier, conditions.deadline) {
+    is_fewest(
+      loads_in(best.plan.steps),
+      order.map(job => work.needs[job]),
+      work.capacity,
+      work.start,
+    )
+  }
 
   order = take proposal else return
   if order == best.order or not conditions.allow(order) { return }
@@ -126,4 +173,16 @@ spec fn is_sound<Thing: Key + Copy + Owned>(
 spec fn is_best<Thing: Key>(steps: [Step<Thing>], work: Work<Thing>) -> Bool {
   is_workable(work.start, steps, work.needs, work.capacity)
     and is_fewest(loads_in(steps), work.needs, work.capacity, work.start)
+}
+
+// Whether there's no rush, and the families each fit and can run from the lowest number up.
+pub spec fn is_neat<Thing: Key>(
+  numbers: [Size],
+  work: Work<Thing>,
+  conditions: Conditions,
+) -> Bool {
+  names_families(numbers, work.needs)
+    and each_fits(numbers, work.needs, work.capacity)
+    and follows(numbers, conditions.earlier)
+    and every within in conditions.deadline { within == work.needs.size }
 }

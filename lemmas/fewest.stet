@@ -10,7 +10,7 @@
 
 import ../athand { Change }
 import ../core/work { Work }
-import ../rules { Rival, is_fewest, is_rival, rival_loads }
+import ../rules { Rival, all_things, is_fewest, is_rival, rival_loads }
 import ./counting { count_within, keys_are_listed }
 import ./rivals { pays_to_leave_more }
 import ./swaps { can_go, is_best_swap, next_want }
@@ -78,15 +78,6 @@ spec fn useful<Thing: Key + Copy>(
 
 spec fn wanted_things<Thing: Key + Copy>(work: Work<Thing>, favorites: Set<Thing>) -> List<Thing> {
   all_things(work.needs).union(SpecSet.of(favorites.keys())).keys()
-}
-
-spec fn all_things<Thing: Key>(needs: [List<Thing>]) -> SpecSet<Thing> {
-  claim every things in needs {
-    every x in things { result.has(x) }
-  }
-
-  last = needs.last() else return SpecSet<Thing>()
-  all_things(needs[..needs.size - 1]).union(SpecSet.of(last))
 }
 
 pub proof fn at_start<Thing: Key + Copy>(

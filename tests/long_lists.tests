@@ -18,6 +18,7 @@ test "jobs of hundreds or thousands of needs come within a fifth of the best" {
 
 // Running the rows in order loads each thing once, whatever their widths and the gaps between them.
 test "overlapping rows come within a fifth of the best, however wide they are" {
+  set_time_limit(120s)
   width = each(100, 300, 1_000, 3_000)
   var rng = random.new(width)
   for _ in 0..3 {

@@ -1,0 +1,166 @@
+// Why families that can run one after another are found to, and why that loads nothing twice.
+
+import ../core/walk { goes_round, is_ahead, names_only_jobs }
+import ../core/work { Work }
+import ../rules {
+  Rival, are_family, all_things, each_fits, is_enough, is_rival, names_families, rival_loads,
+  things_of,
+}
+import ./counting { count_within }
+
+// Whether no job has a lower number than one that has to run before it.
+pub spec fn follows(numbers: [Size], earlier: [List<Size>]) -> Bool {
+  numbers.size == earlier.size and every job, firsts in earlier {
+    every first in firsts { first < numbers.size and numbers[first] <= numbers[job] }
+  }
+}
+
+// Whether an order runs the jobs that have each number in one go.
+pub spec fn keeps_together(order: [Size], numbers: [Size]) -> Bool {
+  (every job in order { job < numbers.size }) and every turn in 1..order.size {
+    every sooner in 0..turn {
+      numbers[order[sooner]] != numbers[order[turn]]
+        or numbers[order[turn - 1]] == numbers[order[turn]]
+    }
+  }
+}
+
+// Whether `families` has just the befores that `earlier` has between different families.
+pub spec fn links_families(
+  families: [List<Size>],
+  family_of: [Size],
+  earlier: [List<Size>],
+) -> Bool {
+  family_of.size == earlier.size
+    and names_only_jobs(earlier)
+    and (every job, firsts in earlier {
+      every first in firsts {
+        family_of[first] == family_of[job] or is_ahead(families, family_of[first], family_of[job])
+      }
+    })
+    and every then, ahead in families {
+      every family in ahead {
+        family != then and any job, firsts in earlier {
+          family_of[job] == then and any first in firsts { family_of[first] == family }
+        }
+      }
+    }
+}
+
+// If the families can be lined up, their numbers would have to rise all the way round a circle.
+pub proof fn leave_no_circle<Thing: Key>(
+  needs: [List<Thing>],
+  earlier: [List<Size>],
+  family_of: [Size],
+  families: [List<Size>],
+) {
+  require names_families(family_of, needs), links_families(families, family_of, earlier)
+  require families.size == needs.size, needs.size <= Size.max_items()
+  require every job, family in family_of { are_family(needs, job, family) }
+  claim every numbers: List<Size> {
+    if names_families(numbers, needs) and follows(numbers, earlier) {
+      every circle: List<Size> { not goes_round(circle, families) }
+    }
+  } by {
+    name_alike(family_of, numbers, needs)
+    prove every job, family in family_of { numbers[job] == numbers[family] }
+    prove rises(numbers, families)
+    prove every circle: List<Size> { not goes_round(circle, families) } by {
+      if goes_round(circle, families) { rises_along(circle, circle.size - 1, numbers, families) }
+    }
+  }
+}
+
+pub proof fn name_alike<Thing: Key>(ours: [Size], theirs: [Size], needs: [List<Thing>]) {
+  require names_families(ours, needs), names_families(theirs, needs), needs.size <= Size.max_items()
+  claim every one in 0..needs.size {
+    every other in 0..needs.size { (ours[one] == ours[other]) == (theirs[one] == theirs[other]) }
+  }
+}
+
+spec fn rises(numbers: [Size], earlier: [List<Size>]) -> Bool {
+  numbers.size == earlier.size and every job, firsts in earlier {
+    every first in firsts { first < numbers.size and numbers[first] < numbers[job] }
+  }
+}
+
+proof fn rises_along(circle: [Size], at: Size, numbers: [Size], earlier: [List<Size>]) {
+  require goes_round(circle, earlier), rises(numbers, earlier), at < circle.size
+  claim circle[0] < numbers.size
+    and circle[at] < numbers.size
+    and numbers[circle[0]] <= numbers[circle[at]]
+
+  if at > 0 { rises_along(circle, at - 1, numbers, earlier) }
+}
+
+// One way to run such an order is to hold all of a family's things while it runs.
+pub proof fn load_nothing_twice<Thing: Key + Copy + Owned>(
+  work: Work<Thing>,
+  order: [Size],
+  numbers: [Size],
+) {
+  require names_families(numbers, work.needs), each_fits(numbers, work.needs, work.capacity)
+  require keeps_together(order, numbers)
+  claim is_enough(
+    all_things(work.needs).size(),
+    order.map(job => work.needs[job]),
+    work.capacity,
+    work.start,
+  )
+
+  rival = Rival { held: order.map(job => things_of(numbers, work.needs, numbers[job]).keys()) }
+  things = all_things(work.needs).keys()
+  prove is_rival(rival.held, order.map(job => work.needs[job]), work.capacity)
+  prove every held in rival.held {
+    every x in held { things.has(x) }
+  }
+
+  prove never_reloads(rival.held)
+  loads_each_once(work.start, rival.held, things)
+}
+
+// Whether whatever a rival holds was held just before, or else never.
+spec fn never_reloads<Thing: Key>(rival: [List<Thing>]) -> Bool {
+  every turn, held in rival {
+    held.all_distinct(x => x) and every sooner in 0..turn {
+      every x in held { rival[turn - 1].has(x) or not rival[sooner].has(x) }
+    }
+  }
+}
+
+proof fn loads_each_once<Thing: Key>(start: [Thing?], rival: [List<Thing>], things: [Thing]) {
+  require never_reloads(rival),
+    every held in rival {
+      every x in held { things.has(x) }
+    }
+
+  claim rival_loads(start, rival) <= things.count(x => was_held(rival, x))
+
+  if rival.last() is some(last) {
+    earlier = rival[..rival.size - 1]
+    loads_each_once(start, earlier, things)
+    if earlier.last() is some(before) {
+      count_within(
+        last,
+        x => not before.has(x),
+        things,
+        x => last.has(x) and not was_held(earlier, x),
+      )
+    } else {
+      count_within(
+        last,
+        x => not start.has(x),
+        things,
+        x => last.has(x) and not was_held(earlier, x),
+      )
+    }
+
+    prove things.count(x => was_held(earlier, x))
+        + things.count(x => last.has(x) and not was_held(earlier, x))
+      <= things.count(x => was_held(rival, x))
+  }
+}
+
+spec fn was_held<Thing: Key>(rival: [List<Thing>], thing: Thing) -> Bool {
+  any held in rival { held.has(thing) }
+}
