@@ -4,6 +4,7 @@
 
 import ./conditions { Conditions, by_deadline }
 import ./numbered { Numbered }
+import ./stages { are_of }
 
 // To keep each choice quick, a large machine is treated as a smaller one. It still has this many
 // places, and as far as the effort allows, room for this many of the widest job.
@@ -16,7 +17,8 @@ const usual_effort = 600_000_000
 // Jobs with the same needs are of one kind, which is named by the first of them.
 type Draft {
   kind_of: List<Size>,
-  // For each job, its befores whose other job isn't placed, and one for its deadline.
+  // For each job, its befores whose other job isn't placed, and one each for its deadline and its
+  // stage.
   waits: List<Int>,
   ready: List<List<Size>>,  // For each kind, its jobs that wait for nothing.
   uses_left: List<Int>,     // For each thing, the jobs that need it and aren't placed.
@@ -30,10 +32,16 @@ type Draft {
   ready_kinds_with: List<List<Size>>,
 }
 
-// `effort` is about how many needs it may look at in choosing. It only gives up if no order keeps
-// the conditions.
-pub fn order(jobs: Numbered, conditions: Conditions, effort: Size = usual_effort) -> List<Size>? {
-  proved require conditions.earlier.size == jobs.needs.size
+// `stages` has each job once. A stage is only begun when no job of a later one is ready, so the
+// jobs run stage by stage as far as the conditions allow. `effort` is about how many needs it may
+// look at in choosing. It only gives up if no order keeps the conditions.
+pub fn order(
+  jobs: Numbered,
+  conditions: Conditions,
+  take stages: List<List<Size>>,
+  effort: Size = usual_effort,
+) -> List<Size>? {
+  proved require conditions.earlier.size == jobs.needs.size and are_of(stages, jobs.needs.size)
 
   job_count = jobs.needs.size
   due = by_deadline(conditions.deadline)
@@ -42,9 +50,15 @@ pub fn order(jobs: Numbered, conditions: Conditions, effort: Size = usual_effort
   places = min(jobs.capacity, max(fewest_places, min(jobs_with_room * widest, effort_each)))
   var draft = Draft.new(jobs, conditions), backward = List<Size>()
   for turn in reverse 0..job_count {
-    invariant draft.is_for(jobs) and are_below(backward, job_count)
+    invariant draft.is_for(jobs) and are_below(backward, job_count) and are_of(stages, job_count)
 
     for job in due[turn + 1] { draft.end_a_wait(jobs, job) }
+    while draft.newest_ready(jobs) is none {
+      invariant draft.is_for(jobs) and are_of(stages, job_count)
+
+      for job in try stages.pop() { draft.end_a_wait(jobs, job) }
+    }
+
     kind = try draft.choose(jobs, backward.last(), turn, effort_each)
     job = try draft.ready[kind].pop()
     backward.push(job)
@@ -62,7 +76,7 @@ fn Draft.new(jobs: Numbered, conditions: Conditions) -> Draft {
   job_count = jobs.needs.size
   thing_count = jobs.is_loaded.size
   var first_with = Map<List<Size>, Size>(), kind_of = List<Size>()
-  var waits = List.filled(job_count, 1), uses_left = List.filled(thing_count, 0)
+  var waits = List.filled(job_count, 2), uses_left = List.filled(thing_count, 0)
   for job, things in jobs.needs {
     kind_of.push(first_with.get_or_insert(things, job))
     for first in conditions.earlier[job] { add_to(edit waits[first], 1) }
@@ -97,6 +111,15 @@ fn Draft.end_a_wait(edit self, jobs: Numbered, job: Size) {
   @ready[kind].push(job)
 }
 
+// Returns the kind that became ready last, of those that still are.
+fn Draft.newest_ready(edit self, jobs: Numbered) -> Size? {
+  proved require @is_for(jobs)
+  claim @is_for(jobs) and if result is some(kind) { kind < jobs.needs.size }
+
+  while @ready[try @ready_kinds.last()].is_empty() { @ready_kinds.pop() }
+  @ready_kinds.last()
+}
+
 // Returns a kind that's ready: the last job's if it can, or else the best that it finds.
 fn Draft.choose(edit self, jobs: Numbered, last_job: Size?, turn: Size, effort: Size) -> Size? {
   proved require @is_for(jobs) and if last_job is some(job) { job < jobs.needs.size }
@@ -104,8 +127,7 @@ fn Draft.choose(edit self, jobs: Numbered, last_job: Size?, turn: Size, effort: 
 
   job = last_job else return @ready_kinds.min_by(kind => sharing(jobs.needs[kind], @uses_left))
   if not @ready[@kind_of[job]].is_empty() { return @kind_of[job] }
-  while @ready[try @ready_kinds.last()].is_empty() { @ready_kinds.pop() }
-  var best = try @ready_kinds.last(), best_cost = cost(jobs.needs[best], @is_held)
+  var best = try @newest_ready(jobs), best_cost = cost(jobs.needs[best], @is_held)
   var effort_left: Int = effort
   for looked_at, thing in @held {
     edit kinds = @ready_kinds_with[thing]

@@ -16,6 +16,7 @@ import ./machine
 import ./numbered { Numbered }
 import ./polish
 import ./search
+import ./stages
 import ./stretch { Stretch }
 import ./work { Work }
 
@@ -56,7 +57,16 @@ pub fn choose<Thing: Key + Copy + Owned>(
     return best
   }
 
-  consider(edit best, draft.order(jobs, conditions), work, conditions)
+  consider(edit best, draft.order(jobs, conditions, stages.just_one(job_count)), work, conditions)
+  if conditions.earlier.any(firsts => not firsts.is_empty()) {
+    consider(
+      edit best,
+      draft.order(jobs, conditions, stages.by_depth(conditions)),
+      work,
+      conditions,
+    )
+  }
+
   consider(edit best, polish.order(jobs, conditions, best.order), work, conditions)
 
   // This comes last, so that no single move improves the order that's returned.

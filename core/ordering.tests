@@ -30,7 +30,11 @@ test "a draft keeps every condition, however little effort it's given, and so do
     conditions = random_conditions(edit rng, count)
     jobs = Numbered.new(needs, 3, _ => false)
     for effort in [0, 200_000] {
-      drafted = draft.order(jobs, conditions, effort) else panic("some order keeps the conditions")
+      staged = draft.order(jobs, conditions, stages.by_depth(conditions), effort)
+      expect staged is some(order) and conditions.allow(order)
+
+      drafted = draft.order(jobs, conditions, stages.just_one(count), effort)
+        else panic("some order keeps the conditions")
       expect conditions.allow(drafted)
       for start in [drafted, conditions.some_order] {
         expect polish.order(jobs, conditions, start, effort) is some(order)

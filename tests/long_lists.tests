@@ -154,3 +154,13 @@ test "families that each fit and can run one after another load nothing twice" {
     expect day.outcome().0 <= Set.of(day.jobs.flat_map(job => job)).size
   }
 }
+
+// These families can't run one after another, but the backings can all run before the letterings.
+test "patches whose backings and letterings have the same colors load each at most twice" {
+  var day = Day {}, rng = random.new(1)
+  for lettering in 0..30 {
+    for backing in 0..30 { day.add_patch([backing, lettering]) }
+  }
+
+  expect day.shuffled(edit rng).outcome().0 <= 60
+}
