@@ -4,7 +4,6 @@
 
 import ./conditions { Conditions, by_deadline }
 import ./numbered { Numbered }
-import ./stages { are_of }
 
 // To keep each choice quick, a large machine is treated as a smaller one. It still has this many
 // places, and as far as the effort allows, room for this many of the widest job.
@@ -41,7 +40,8 @@ pub fn order(
   take stages: List<List<Size>>,
   effort: Size = usual_effort,
 ) -> List<Size>? {
-  proved require conditions.earlier.size == jobs.needs.size and are_of(stages, jobs.needs.size)
+  proved require conditions.earlier.size == jobs.needs.size
+    and list_only_jobs(stages, jobs.needs.size)
 
   job_count = jobs.needs.size
   due = by_deadline(conditions.deadline)
@@ -50,11 +50,13 @@ pub fn order(
   places = min(jobs.capacity, max(fewest_places, min(jobs_with_room * widest, effort_each)))
   var draft = Draft.new(jobs, conditions), backward = List<Size>()
   for turn in reverse 0..job_count {
-    invariant draft.is_for(jobs) and are_below(backward, job_count) and are_of(stages, job_count)
+    invariant draft.is_for(jobs)
+      and are_below(backward, job_count)
+      and list_only_jobs(stages, job_count)
 
     for job in due[turn + 1] { draft.end_a_wait(jobs, job) }
     while draft.newest_ready(jobs) is none {
-      invariant draft.is_for(jobs) and are_of(stages, job_count)
+      invariant draft.is_for(jobs) and list_only_jobs(stages, job_count)
 
       for job in try stages.pop() { draft.end_a_wait(jobs, job) }
     }
@@ -201,6 +203,10 @@ pub fn add_to(edit count: Int, change: Int) { count += change }
 
 spec fn are_below(numbers: [Size], limit: Int) -> Bool {
   every number in numbers { number < limit }
+}
+
+pub spec fn list_only_jobs(lists: [List<Size>], job_count: Int) -> Bool {
+  every jobs in lists { are_below(jobs, job_count) }
 }
 
 // Whether each list has an item for every job or every thing, and names only those.

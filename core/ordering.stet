@@ -59,12 +59,10 @@ pub fn choose<Thing: Key + Copy + Owned>(
 
   consider(edit best, draft.order(jobs, conditions, stages.just_one(job_count)), work, conditions)
   if conditions.earlier.any(firsts => not firsts.is_empty()) {
-    consider(
-      edit best,
-      draft.order(jobs, conditions, stages.by_depth(conditions)),
-      work,
-      conditions,
-    )
+    by_depth = draft.order(jobs, conditions, stages.by_depth(conditions))
+    consider(edit best, by_depth, work, conditions)
+    by_group = draft.order(jobs, conditions, stages.by_group(jobs, conditions))
+    consider(edit best, by_group, work, conditions)
   }
 
   consider(edit best, polish.order(jobs, conditions, best.order), work, conditions)

@@ -30,8 +30,10 @@ test "a draft keeps every condition, however little effort it's given, and so do
     conditions = random_conditions(edit rng, count)
     jobs = Numbered.new(needs, 3, _ => false)
     for effort in [0, 200_000] {
-      staged = draft.order(jobs, conditions, stages.by_depth(conditions), effort)
-      expect staged is some(order) and conditions.allow(order)
+      for staging in [stages.by_depth(conditions), stages.by_group(jobs, conditions)] {
+        expect draft.order(jobs, conditions, staging, effort) is some(order)
+          and conditions.allow(order)
+      }
 
       drafted = draft.order(jobs, conditions, stages.just_one(count), effort)
         else panic("some order keeps the conditions")

@@ -164,3 +164,50 @@ test "patches whose backings and letterings have the same colors load each at mo
 
   expect day.shuffled(edit rng).outcome().0 <= 60
 }
+
+// The jobs that have to run before a job, directly or through others, and then the job itself. The
+// list has to keep its befores.
+fn Day.leading_to(self, job: Int) -> List<Int> {
+  var leading = Set.of([job])
+  for before in @befores.sorted_by(before => -before.then) {
+    if leading.has(before.then) { leading.add(before.first) }
+  }
+
+  leading.keys().sorted()
+}
+
+// The order to match is that of the families, with a rush and what leads to it moved to the front.
+test "a color that many families share, or a rush, leaves them within a tenth of their order" {
+  set_time_limit(120s)
+  (white_in_ten, is_rushed) = each((10, false), (5, false), (0, true), (10, true))
+  var rng = random.new(white_in_ten + Int(is_rushed))
+  for _ in 0..3 {
+    var day = Day { ..families(edit rng, 12, 120, 5), capacity: 6 }
+    for edit job in day.jobs {
+      if rng.below(10) < white_in_ten { job.push(white) }
+    }
+
+    var known = List<Int>()
+    if is_rushed {
+      job = rng.below(day.jobs.size)
+      known = day.leading_to(job)
+      day.rushes.push(Rush { job, within: known.size })
+    }
+
+    known.append(List.filled_by(day.jobs.size, job => job).filter(job => not known.has(job)))
+    loads = athand.plan(known, job => day.jobs[job], 6).load_count()
+    expect day.shuffled(edit rng).outcome().0 <= loads + loads / 10
+  }
+}
+
+test "patches of one, two or three jobs that all need white load each color once" {
+  var day = Day {}, rng = random.new(1)
+  for _ in 0..1_000 {
+    var colors = List.filled_by(3, part => 10 * part + rng.below(10))
+    for _ in 0..rng.below(3) { colors.remove(rng.below(colors.size)) }
+    day.add_patch(colors)
+  }
+
+  for edit job in day.jobs { job.push(white) }
+  expect day.outcome().0 == 31
+}
