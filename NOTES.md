@@ -30,6 +30,7 @@ None.
 - A thing that's loaded beyond the capacity is named before a job that's too big, and both before any fault in the conditions.
 - Asking for a job's needs can't fail.
 - With up to 8 jobs, a chosen order has the fewest loads, and among equals the lowest first job, then the lowest second, and so on. With up to 60, moving one job never saves a load. Only orders that keep the conditions count.
+- A job that needs nothing is a family of its own.
 - If my own order keeps the conditions and nothing better is found, I get it back. The same input always gives the same order.
 - With up to 6 needs a job, choosing takes at most two seconds for 60 jobs, ten for 1,000 and a minute for 100,000. No list is refused for its length.
 - A rush below 0 is a rush of 0. A rush that asks nothing is still refused if its job isn't in my list.

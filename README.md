@@ -105,9 +105,25 @@ The conditions and the order name jobs by their positions in your list. The plan
 |-|-|-|
 | Up to 8 | No order takes fewer loads. Among equals it has the lowest first job, then the lowest second, and so on. | Hundredths of a second |
 | 9 to 60 | Taking one job out and putting it back elsewhere never saves a load, but a larger change might. | Up to half a second |
-| More | A good order, which even one move might improve. The longer the list, the less each part of it is searched. | Up to 3 s for 1,000 jobs, 8 s for 100,000 and 20 s for a million |
+| More | The best order that a limited search finds, which even one move might improve. The longer the list, the less each part of it is searched. | Up to 3 s for 1,000 jobs, 8 s for 100,000 and 20 s for a million. Befores can double the last two. |
 
-Up to 60 jobs, the time grows with their needs: 60 jobs of 1,000 needs each take about 4 s.
+**What you can count on at any length.** Call jobs a *family* if they share a thing, directly or through other jobs. Suppose that each family's things all fit on the machine together, the befores let the families run one after another, and there's no rush. Then you get no more loads than there are different things needed, however the jobs are listed. So 500 patches, each with one of 50 backing colors before one of 10 lettering colors, take 60 loads.
+
+On other days, a long list has no promised bound, and nothing warns you if its order is far from the best. This is what the tests get:
+- Families come within a tenth of running one after another, even if half or all of the jobs share one more color, or one job is a rush. Those 500 patches take 61 loads if every job also needs white, with or without a rush.
+- Patches whose backings and letterings come from the same colors load each color at most twice.
+- Jobs that each need an overlapping run of 100 to 10,000 things come within a fifth of the best.
+
+To see how much room is left, compare `plan.load_count()` with the number of different things that you need and haven't loaded. No order takes fewer loads than that.
+
+**Very wide jobs are slow to order, and the wait is worst at 8 jobs and at 60.** It climbs steeply toward each of those, where a thorough search ends, and drops again at 9 and at 61. These are the longest times in three shapes of work:
+
+| Jobs | 7 | **8** | 9 | 30 | **60** | 61 | 1,000 |
+|-|-|-|-|-|-|-|-|
+| 1,000 needs each | 0.2 s | **1.2 s** | 0.2 s | 0.5 s | **4 s** | 0.5 s | 2.5 s |
+| 10,000 needs each | 1.3 s | **12 s** | 0.3 s | 5 s | **1 minute** | 1 s | 11 s |
+
+Allow two or three times that. With 10,000 needs each, a user has seen 8 jobs take half a minute, and 60 take from one and a half to over two minutes, where 61 took under two seconds.
 
 If the work fits but no order keeps the conditions, `schedule` fails with a `Conflict`, which also prints as a sentence. It's the first of these that applies:
 - `:no_such_job(job)` has the first number that isn't a position in your list, looking through the befores and then the rushes.
@@ -141,7 +157,7 @@ These hold with or without favorites. Where a call is said to end or not to pani
 - `schedule` refuses exactly when `plan` would, or when no order keeps the conditions. The refusal is the first that applies, with the details that are given above.
 - It always ends, and doesn't panic.
 
-rules.stet defines the words that the claims use, and lemmas/rivals.stet shows that its "other ways to run the jobs" include every plan that could be followed. lemmas/fewest.stet says why the plan is the best, and the top of core/savings.stet has a guide to the proof of the extra places.
+rules.stet defines the words that the claims use, and lemmas/rivals.stet shows that its "other ways to run the jobs" include every plan that could be followed. lemmas/fewest.stet says why the plan is the best, lemmas/kinship.stet says why families load nothing twice, and the top of core/savings.stet has a guide to the proof of the extra places.
 
 ## Where the proofs stop
 - Stet proves generic code one type at a time. proved.stet does so for things that are Text, Int, a record of both, `u8` or `i8`, with any lists of needs. Other types of thing run the same code. A `needs` that has effects, such as counting its calls, is only tested.
@@ -155,8 +171,8 @@ rules.stet defines the words that the claims use, and lemmas/rivals.stet shows t
 - That reordering or repeating the favorites leaves the plan exactly the same, and that they don't change which circle of befores is named.
 - That things which are variants, tuples, lists or optionals get the same answers as numbers do.
 - That each call asks each job for its needs once, in your list's order.
-- How good a chosen order is. The rules for up to 8 jobs and up to 60 are tested by planning every other order, or every single move.
+- How good a chosen order is, apart from the rule for families. The rules for up to 8 jobs and up to 60 are tested by planning every other order, or every single move. tests/long_lists.tests compares long lists with orders that are known to be good.
 - That the same input gives the same order. The searches use a fixed seed, and never look at the clock.
 - The wording of the refusals.
 - That a million needs can be planned. test/large.stet prints the times, and doesn't check them.
-- That choosing an order takes at most two seconds for 60 jobs, ten for 1,000 and a minute for 100,000. test/long_days.stet checks that for four shapes of work, one with favorites.
+- That choosing an order takes at most two seconds for 60 jobs, ten for 1,000 and a minute for 100,000. test/long_days.stet checks that for five shapes of work, one with favorites. The times for very wide jobs were measured by hand.

@@ -167,6 +167,9 @@ pub fn loads_by_extra_places<Job, Thing: Key + Copy + Owned>(
 // Conditions name jobs by their positions in `jobs`. `needs` is called once for each job, in the
 // order that they're listed. With up to 8 jobs no order is better, and with up to 60 no move of a
 // single job is. `favorites` are as for `plan`, and play no part in choosing the order.
+//
+// Jobs are a family if they share a thing, directly or through other jobs. With no rushes, families
+// that each fit and can run one after another take at most a load for each different thing.
 pub fn schedule<Job, Thing: Key + Copy + Owned>(
   jobs: [Job],
   needs: fn(Job) -> List<Thing>,
@@ -194,7 +197,7 @@ pub fn schedule<Job, Thing: Key + Copy + Owned>(
         or result.order == as_listed(jobs.size))
   }
 
-  // Families that each fit and can run one after another take at most a load for each thing.
+  // The rule for families. `numbers` has, for each job, its family's place in line.
   claim if succeeds and rushes.is_empty() {
     every numbers: List<Size> {
       if lines_up_families(numbers, wanted, capacity, befores) {

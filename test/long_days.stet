@@ -22,6 +22,7 @@ fn shapes(count: Size) -> List<Shape> {
     Shape { name: "few things", things: 40, capacity: 6 },
     Shape { name: "many things and places", things: count, capacity: count / 3 },
     Shape { name: "conditions on every job", things: 40, capacity: 12, befores, rushes },
+    Shape { name: "many things, with befores", things: count, capacity: count / 3, befores },
     Shape { name: "favorites", things: 40, capacity: 8, favorites: ["thing 0", "thing 1"] },
   ]
 }
