@@ -5,10 +5,7 @@ import ./core/machine
 import ./core/work { Work }
 import ./lemmas/replaying
 import ./lemmas/rivals
-import ./rules {
-  all_fits, can_be_kept, can_be_made, changes_in, favorites_left, is_on, is_within, is_workable,
-  loads_in,
-}
+import ./rules { all_fits, can_be_kept, can_be_made, changes_in, favorites_left, is_on, is_within }
 
 pub data Thread { maker: Text, shade: Int }
 
@@ -69,6 +66,8 @@ fn schedules_what_youd_get<Thing: Key + Copy + Owned>(
 
   chosen = athand.schedule(jobs, things => things, capacity, loaded, befores, rushes, favorites)
   relisted = chosen.order.map(job => jobs[job])
+  prove all_fits(jobs, capacity, loaded) and can_be_kept(jobs.size, befores, rushes)
+  prove all_fits(relisted.map(things => things), capacity, loaded)
   replanned = athand.plan(relisted, things => things, capacity, loaded, favorites)
   spec wanted = jobs.map(things => things)
   prove relisted.map(things => things) == chosen.order.map(job => wanted[job])
@@ -110,9 +109,6 @@ fn naming_favorites_loses_none<Thing: Key + Copy + Owned>(
 
   plain = athand.plan(jobs, things => things, capacity, loaded)
   favoring = athand.plan(jobs, things => things, capacity, loaded, favorites)
-  prove is_workable(plain.start, plain.steps, jobs.map(things => things), capacity)
-  prove is_workable(favoring.start, favoring.steps, jobs.map(things => things), capacity)
-  prove loads_in(plain.steps) <= loads_in(favoring.steps)
   count_on(favoring, capacity, favorites) >= count_on(plain, capacity, favorites)
 }
 

@@ -56,8 +56,6 @@ pub fn order(
 
     for job in due[turn + 1] { draft.end_a_wait(jobs, job) }
     while draft.newest_ready(jobs) is none {
-      invariant draft.is_for(jobs) and list_only_jobs(stages, job_count)
-
       for job in try stages.pop() { draft.end_a_wait(jobs, job) }
     }
 

@@ -105,11 +105,6 @@ fn take_turns(earlier: [List<Size>]) -> List<Size>? {
     turn_of[family] = turn
   }
 
-  prove every family in 0..earlier.size { families.order.has(family) }
-  prove every family, turn in turn_of {
-    turn < families.order.size and families.order[turn] == family
-  }
-
   turn_of
 }
 
@@ -123,8 +118,10 @@ fn in_turn(conditions: Conditions, turn_of: [Size]) -> List<Size> {
   jobs = conditions.some_order
   var turns = List.filled_by(jobs.size, at => (turn_of[jobs[at]], Size(at)))
   turns.sort()
-  prove every turn in turns { turn.1 < jobs.size and turn.0 == turn_of[jobs[turn.1]] }
+
+  // The sort keeps each job once, and `some_order` breaks its ties.
   prove every at, job in jobs { turns.has((turn_of[job], at)) }
+  prove every turn in turns { turn.1 < jobs.size and turn.0 == turn_of[jobs[turn.1]] }
   prove turns.all_distinct(turn => turn)
   turns.map(((_, at)) => jobs[at])
 }

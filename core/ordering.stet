@@ -96,6 +96,7 @@ pub fn replan<Thing: Key + Copy + Owned>(
   chosen.plan.steps = steps
 }
 
+// Considers running each family in one go. Later orders are only taken if they're no worse.
 fn consider_families<Thing: Key + Copy + Owned>(
   edit best: Schedule<Thing>,
   work: Work<Thing>,
@@ -137,17 +138,13 @@ fn consider<Thing: Key + Copy + Owned>(
   claim loads_in(best.plan.steps) <= loads_in(old best.plan.steps)
   claim if old proposal is some(order)
       and is_allowed(order, conditions.earlier, conditions.deadline) {
-    is_fewest(
-      loads_in(best.plan.steps),
-      order.map(job => work.needs[job]),
-      work.capacity,
-      work.start,
-    )
+    is_fewest(loads_in(best.plan.steps), work.reordered(order).needs, work.capacity, work.start)
   }
 
   order = take proposal else return
   if order == best.order or not conditions.allow(order) { return }
   plan = plan_of(work.reordered(order))
+  prove is_fewest(loads_in(plan.steps), work.reordered(order).needs, work.capacity, work.start)
   saved = best.plan.load_count() - plan.load_count()
   is_callers_own = best.order.is_sorted()
   if saved > 0 or (saved == 0 and not is_callers_own) {

@@ -36,7 +36,4 @@ pub proof fn count_within<Thing: Key>(
 // The prover sees this by itself for most types of thing, but not for bytes.
 pub proof fn keys_are_listed<Thing: Key + Copy>(map: Map<Thing, Size>) {
   claim every thing: Thing { map.keys().has(thing) == map.has(thing) }
-
-  prove every thing in map.keys() { map.has(thing) }
-  prove every thing, _ in map { map.keys().has(thing) }
 }

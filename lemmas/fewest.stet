@@ -95,7 +95,6 @@ pub proof fn at_start<Thing: Key + Copy>(
         keeps_up(work, favorites, 0, held.keys(), rival.held[0], spent(work, rival.held, 0))
       }
     } by {
-      count_same(rival.held[0], x => not held.keys().has(x), x => not work.start.has(x))
       rival_moves(work, favorites, 0, held.keys(), held.keys(), rival.held[0], 0)
     }
   }

@@ -62,19 +62,11 @@ pub proof fn leave_no_circle<Thing: Key>(
       every circle: List<Size> { not goes_round(circle, families) }
     }
   } by {
-    name_alike(family_of, numbers, needs)
-    prove every job, family in family_of { numbers[job] == numbers[family] }
+    // Each link is between different families, so it leads to a higher number.
     prove rises(numbers, families)
     prove every circle: List<Size> { not goes_round(circle, families) } by {
       if goes_round(circle, families) { rises_along(circle, circle.size - 1, numbers, families) }
     }
-  }
-}
-
-pub proof fn name_alike<Thing: Key>(ours: [Size], theirs: [Size], needs: [List<Thing>]) {
-  require names_families(ours, needs), names_families(theirs, needs), needs.size <= Size.max_items()
-  claim every one in 0..needs.size {
-    every other in 0..needs.size { (ours[one] == ours[other]) == (theirs[one] == theirs[other]) }
   }
 }
 
@@ -111,10 +103,8 @@ pub proof fn load_nothing_twice<Thing: Key + Copy + Owned>(
   rival = Rival { held: order.map(job => things_of(numbers, work.needs, numbers[job]).keys()) }
   things = all_things(work.needs).keys()
   prove is_rival(rival.held, order.map(job => work.needs[job]), work.capacity)
-  prove every held in rival.held {
-    every x in held { things.has(x) }
-  }
 
+  // No other family needs those things, and this one doesn't run again.
   prove never_reloads(rival.held)
   loads_each_once(work.start, rival.held, things)
 }

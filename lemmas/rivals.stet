@@ -29,9 +29,7 @@ pub proof fn include_plan<Thing: Key>(
   require is_workable(start, steps, needs, capacity)
   claim is_enough(loads_in(steps), needs, capacity, start)
 
-  rival = Rival { held: as_rival(start, steps, capacity) }
   is_a_rival(start, steps, needs, capacity)
-  prove is_rival(rival.held, needs, capacity)
   is_charged_no_more(start, steps, capacity)
 }
 
@@ -76,21 +74,8 @@ pub proof fn leave_no_more<Thing: Key + Copy>(
         <= favorites_left(start, steps, capacity, favorites)
     }
   } by {
-    if needs.is_empty() {
-      prove other == steps
-    } else {
-      rival = Rival { held: as_rival(start, other, capacity) }
-      is_a_rival(start, other, needs, capacity)
-      is_charged_no_more(start, other, capacity)
-      last = rival.held[needs.size - 1]
-      prove last == things_held(start, changes_in(other), capacity)
-      count_within(
-        favorites.keys(),
-        x => is_on(start, changes_in(other), capacity, x),
-        favorites.keys(),
-        x => last.has(x),
-      )
-    }
+    is_a_rival(start, other, needs, capacity)
+    is_charged_no_more(start, other, capacity)
   }
 }
 
