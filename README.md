@@ -161,7 +161,7 @@ rules.stet defines the words that the claims use, and lemmas/rivals.stet shows t
 
 ## Where the proofs stop
 - Stet proves generic code one type at a time. proved.stet does so for things that are Text, Int, a record of both, `u8` or `i8`, with any lists of needs. Other types of thing run the same code. A `needs` that has effects, such as counting its calls, is only tested.
-- Releasing your own program proves some of the claims again, for your type of thing. test/release.sh tries that for `u8` and `i8`, and slow/release_every_size.sh for every size of whole number.
+- Releasing your own program proves some of the claims again, for your type of thing. test/release.sh tries that for `u8`, and slow/release_every_size.sh for every size of whole number.
 - The proofs don't rule out running out of stack in `loads_by_extra_places`. Its one recursion halves the number of things each time, so it's never more than 33 calls deep.
 - They don't rule out an overflow in `load_count`. That would take more changes than fit in memory. The same goes for `schedule`'s totals of loads, needs and befores.
 - The quick count of loads that `schedule`'s searches use isn't proved, and nor is its check that a job which fits finds a place for each need, which would panic. The searches only propose orders, and proved code decides whether to take each. So a fault in them could cost loads, but couldn't break a condition.

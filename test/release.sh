@@ -1,10 +1,10 @@
 #!/bin/sh
-# Releases a program that has this package choose an order, once for each type of thing that's named
-# as an argument. A user's release proves some of the package's claims again, for their type, so it
-# can fail even though `stet prove` passes here.
+# Releases a program that has this package choose an order. Its things are of the type that's given
+# as an argument, or else u8. A user's release proves some of the package's claims again, for their
+# type, so it can fail even though `stet prove` passes here.
 set -eu
 
-[ $# -gt 0 ] || set -- u8 i8
+type=${1:-u8}
 package=$PWD
 project=$(mktemp -d)
 trap 'rm -rf "$project"' EXIT
@@ -12,8 +12,7 @@ cd "$project"
 stet new . tool empty > /dev/null
 stet add "$package" workshop/athand > /dev/null
 
-for type in "$@"; do
-  cat > src/main.stet <<END
+cat > src/main.stet <<END
 import workshop/athand
 
 fn main() {
@@ -22,9 +21,8 @@ fn main() {
 }
 END
 
-  # The scripts that check time limits run beside this one.
-  nice stet release
-  order=$(out/main)
-  echo "$type: $order"
-  [ "$order" = "[0, 1, 2]" ]
-done
+# The scripts that check time limits run beside this one.
+nice stet release
+order=$(out/main)
+echo "$type: $order"
+[ "$order" = "[0, 1, 2]" ]
