@@ -46,6 +46,12 @@ test "a second copy of a loaded thing is a spare" {
   expect changes("b c", 2, "aa") == ["0:-a+b", "0:-b+c"]
 }
 
+test "a spare ties with a thing that's never needed again, and jobs use the first copy" {
+  planned = plan_words("ab", 3, "xaa", "")
+  expect changes("ab", 3, "xaa") == ["0:-x+b"]
+  expect planned.steps[0].places == [1, 0] and planned.final_layout() == layout_of("baa")
+}
+
 test "there may be no jobs, no places, or more places than would fit in memory" {
   expect plan(List<Str>(), letters, 3).steps.is_empty()
   expect changes(" ", 0) == ["", ""]
@@ -69,12 +75,26 @@ test "a refusal explains itself" {
   expect "{no_such_place}" == "something is loaded in place 6, but the capacity is 6"
 }
 
+test "a refusal for one place doesn't say places" {
+  _ = changes("a", 0) catch refusal {
+    expect "{refusal}" == "job 0 needs 1 place, but the capacity is 0"
+    return
+  }
+
+  panic("it wasn't refused")
+}
+
 test "a plan shows what's in each place during any job" {
   planned = plan(["a", "bc", "ad"], letters, 3, layout_of(".x"))
   expect planned.start == layout_of(".x")
   expect planned.layout_during(0) == layout_of("ax")
   expect planned.layout_during(1) == layout_of("acb")
   expect planned.layout_during(2) == layout_of("adb")
+}
+
+test "a final layout lists the places that were given or used, and no others" {
+  expect plan_words("a", 4, ".x..", "").final_layout() == layout_of("ax..")
+  expect plan_words("a", 4, "", "").final_layout() == layout_of("a")
 }
 
 test "the next plan can start from what the last one left" {
@@ -151,6 +171,10 @@ test "loads fall with each extra place, until each thing is loaded at most once"
   expect loads_by_extra_places(jobs, letters, 3, layout_of("e.a")) == [6, 4, 3]
   expect loads_by_extra_places(jobs, letters, 1 << 56) == [5]
   expect loads_by_extra_places(List<Str>(), letters, 0) == [0]
+}
+
+test "empty places beyond the capacity don't change the loads for extra places" {
+  expect loads_by_extra_places(["a", "b", "a"], letters, 1, layout_of("b..")) == [3, 1]
 }
 
 fn ask(edit asked: List<Int>, job: Int) -> List<Int> {

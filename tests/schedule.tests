@@ -1,4 +1,5 @@
-// Examples of choosing an order. A job is a word, and it needs each of its letters.
+// Examples of choosing an order. A job is a word, and it needs each of its letters. A "-" is a job
+// that needs nothing.
 import athand { Before, Change, Conflict, Refusal, Rush, Schedule }
 
 fn schedule(
@@ -11,7 +12,7 @@ fn schedule(
 ) -> Schedule<Char> {
   athand.schedule(
     jobs.words().list(),
-    job => job.char_list(),
+    job => job.char_list().filter(letter => letter != '-'),
     capacity,
     loaded.char_list().map(thing => some(thing)),
     befores.map(((first, then)) => Before { first, then }),
@@ -27,6 +28,14 @@ fn outcome(chosen: Schedule<Char>) -> (List<Size>, Int, Int) {
 
 test "equal jobs are brought together, and the lowest jobs go first among equal orders" {
   expect outcome(schedule("ab cd ab cd", 2)) == ([0, 2, 1, 3], 4, 8)
+}
+
+test "a job that needs nothing can run between two that need the same" {
+  expect outcome(schedule("a - b a", 1)) == ([0, 1, 3, 2], 2, 3)
+}
+
+test "families that can't run one after another still get the best order" {
+  expect outcome(schedule("a b a b", 1, befores: [(0, 1), (3, 2)])) == ([0, 1, 3, 2], 3, 4)
 }
 
 test "the order starts with what's loaded, and its steps are in running order" {
@@ -100,6 +109,18 @@ test "the plan for a chosen order keeps favorites" {
   ]
 
   expect chosen.plan.final_layout() == [some('k'), some('a')]
+}
+
+test "in a chosen order too, favorites only win ties if putting them first would lose one" {
+  chosen = schedule("k dx w c", 3, "xkw", [(3, 2), (2, 1), (1, 0)], favorites: "kw")
+  expect outcome(chosen) == ([3, 2, 1, 0], 3, 2)
+  expect chosen.plan.steps.flat_map(step => step.changes) == [
+    Change { place: 1, remove: 'k', load: 'c' },
+    Change { place: 1, remove: 'c', load: 'd' },
+    Change { place: 0, remove: 'x', load: 'k' },
+  ]
+
+  expect chosen.plan.final_layout() == [some('k'), some('d'), some('w')]
 }
 
 test "an order isn't changed to leave a favorite on" {
@@ -204,6 +225,8 @@ test "each refusal prints as a sentence" {
 
   expect sentence("a b", [(1, 0)], [(0, 1)])
     == "too many jobs are due within the first 1: job 0, job 1"
+
+  expect sentence("a b", [], [(1, -3)]) == "too many jobs are due within the first 0: job 1"
 }
 
 fn ask(edit asked: List<Int>, job: Int) -> List<Int> {
