@@ -1,6 +1,9 @@
 // Checks how few loads long lists get, on days whose best order is known.
 import athand { Before, Rush }
 import random
+import ./days
+
+type Day = days.Day<Int>
 
 // Job i needs `width` numbers in a row. The rows start `step` apart, and are listed out of order.
 fn rows(count: Size, width: Size, step: Size, stride: Size) -> List<List<Int>> {
@@ -36,28 +39,20 @@ test "overlapping rows come within a fifth of the best, however wide they are" {
   }
 }
 
-data Day {
-  jobs: List<List<Int>> = [],
-  capacity: Size = 6,
-  loaded: List<Int?> = [],
-  befores: List<Before> = [],
-  rushes: List<Rush> = [],
-}
-
 // The loads in the chosen order, and the loads as listed.
-fn Day.outcome(self) -> (Int, Int) {
-  chosen = athand.schedule(@jobs, job => job, @capacity, @loaded, @befores, @rushes)
+fn outcome(day: Day) -> (Int, Int) {
+  chosen = day.schedule()
   (chosen.plan.load_count(), chosen.listed_loads)
 }
 
 // Adds a job for each color, with each before the next.
-fn Day.add_patch(edit self, colors: [Int]) {
+fn add_patch(edit day: Day, colors: [Int]) {
   for at, color in colors {
     if at > 0 {
-      @befores.push(Before { first: @jobs.size - 1, then: @jobs.size })
+      day.befores.push(Before { first: day.jobs.size - 1, then: day.jobs.size })
     }
 
-    @jobs.push([color])
+    day.jobs.push([color])
   }
 }
 
@@ -65,51 +60,49 @@ const white = -1
 
 // Every backing color is made with every lettering color.
 fn patches(letterings: Size, backings: Size) -> Day {
-  var day = Day {}
+  var day = Day { capacity: 6 }
   for lettering in 0..letterings {
-    for backing in 0..backings { day.add_patch([backing, 1_000 + lettering]) }
+    for backing in 0..backings { add_patch(edit day, [backing, 1_000 + lettering]) }
   }
 
   day
 }
 
 fn bordered_patches() -> Day {
-  var day = Day {}
+  var day = Day { capacity: 6 }
   for number in 0..1_000 {
-    day.add_patch([number % 10, 10 + number / 10 % 10, 20 + number / 100])
+    add_patch(edit day, [number % 10, 10 + number / 10 % 10, 20 + number / 100])
   }
 
   day
 }
 
 test "patches load each color once" {
-  expect patches(10, 50).outcome() == (60, 470)
-  expect patches(5, 10).outcome() == (15, 35)
-  expect patches(100, 100).outcome() == (200, 9_699)
+  expect outcome(patches(10, 50)) == (60, 470)
+  expect outcome(patches(5, 10)) == (15, 35)
+  expect outcome(patches(100, 100)) == (200, 9_699)
 }
 
-test "patches with borders load each color once" {
-  expect bordered_patches().outcome() == (30, 774)
-}
+test "patches with borders load each color once" { expect outcome(bordered_patches()) == (30, 774) }
 
 test "patches that all need white come within a tenth of the best, even with a rush" {
   var day = patches(10, 50)
   for edit job in day.jobs { job.push(white) }
   if each(false, true) { day.rushes.push(Rush { job: 999, within: 2 }) }
-  (loads, listed_loads) = day.outcome()
+  (loads, listed_loads) = outcome(day)
   expect loads <= 67 and listed_loads == 481
 }
 
 // The same day, listed in another order.
-fn Day.shuffled(self, edit rng: random.Rng) -> Day {
-  var position = List.filled_by(@jobs.size, job => job), jobs = copy @jobs
+fn shuffled(day: Day, edit rng: random.Rng) -> Day {
+  var position = List.filled_by(day.jobs.size, job => job), jobs = copy day.jobs
   rng.shuffle(edit position)
-  for job, things in @jobs { jobs[position[job]] = things }
+  for job, things in day.jobs { jobs[position[job]] = things }
   Day {
-    ..self,
+    ..day,
     jobs,
-    befores: @befores.map(b => Before { first: position[b.first], then: position[b.then] }),
-    rushes: @rushes.map(rush => Rush { ..rush, job: position[rush.job] }),
+    befores: day.befores.map(b => Before { first: position[b.first], then: position[b.then] }),
+    rushes: day.rushes.map(rush => Rush { ..rush, job: position[rush.job] }),
   }
 }
 
@@ -149,27 +142,27 @@ test "families that each fit and can run one after another load nothing twice" {
 
   var rng = random.new(count)
   for _ in 0..days {
-    var day = families(edit rng, count, most_jobs, capacity).shuffled(edit rng)
+    var day = shuffled(families(edit rng, count, most_jobs, capacity), edit rng)
     day.loaded = List.filled_by(rng.below(capacity + 1), _ => some(rng.below(count * capacity)))
-    expect day.outcome().0 <= Set.of(day.jobs.flat_map(job => job)).size
+    expect outcome(day).0 <= Set.of(day.jobs.flat_map(job => job)).size
   }
 }
 
 // These families can't run one after another, but the backings can all run before the letterings.
 test "patches whose backings and letterings have the same colors load each at most twice" {
-  var day = Day {}, rng = random.new(1)
+  var day = Day { capacity: 6 }, rng = random.new(1)
   for lettering in 0..30 {
-    for backing in 0..30 { day.add_patch([backing, lettering]) }
+    for backing in 0..30 { add_patch(edit day, [backing, lettering]) }
   }
 
-  expect day.shuffled(edit rng).outcome().0 <= 60
+  expect outcome(shuffled(day, edit rng)).0 <= 60
 }
 
 // The jobs that have to run before a job, directly or through others, and then the job itself. The
 // list has to keep its befores.
-fn Day.leading_to(self, job: Int) -> List<Int> {
+fn leading_to(day: Day, job: Int) -> List<Int> {
   var leading = Set.of([job])
-  for before in @befores.sorted_by(before => -before.then) {
+  for before in day.befores.sorted_by(before => -before.then) {
     if leading.has(before.then) { leading.add(before.first) }
   }
 
@@ -190,24 +183,24 @@ test "a color that many families share, or a rush, leaves them within a tenth of
     var known = List<Int>()
     if is_rushed {
       job = rng.below(day.jobs.size)
-      known = day.leading_to(job)
+      known = leading_to(day, job)
       day.rushes.push(Rush { job, within: known.size })
     }
 
     known.append(List.filled_by(day.jobs.size, job => job).filter(job => not known.has(job)))
     loads = athand.plan(known, job => day.jobs[job], 6).load_count()
-    expect day.shuffled(edit rng).outcome().0 <= loads + loads / 10
+    expect outcome(shuffled(day, edit rng)).0 <= loads + loads / 10
   }
 }
 
 test "patches of one, two or three jobs that all need white load each color once" {
-  var day = Day {}, rng = random.new(1)
+  var day = Day { capacity: 6 }, rng = random.new(1)
   for _ in 0..1_000 {
     var colors = List.filled_by(3, part => 10 * part + rng.below(10))
     for _ in 0..rng.below(3) { colors.remove(rng.below(colors.size)) }
-    day.add_patch(colors)
+    add_patch(edit day, colors)
   }
 
   for edit job in day.jobs { job.push(white) }
-  expect day.outcome().0 == 31
+  expect outcome(day).0 == 31
 }

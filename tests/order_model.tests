@@ -1,32 +1,10 @@
-// Checks chosen orders against the ticket's words. It finds loads by `plan`, which model.tests
-// checks, and shares nothing with the code that chooses.
-import athand { Before, Conflict, Plan, Rush }
+// Checks chosen orders against README.md's rules for them. It finds loads by `plan`, which
+// model.tests checks, and shares nothing with the code that chooses.
+import athand { Before, Conflict, Rush }
 import random
+import ./days
 
-data Day {
-  jobs: List<List<Int>>,
-  capacity: Size,
-  loaded: List<Int?>,
-  befores: List<Before>,
-  rushes: List<Rush>,
-}
-
-fn Day.schedule(self, favorites: [Int] = []) -> athand.Schedule<Int> {
-  athand.schedule(@jobs, job => job, @capacity, @loaded, @befores, @rushes, favorites)
-}
-
-fn Day.plan(self, order: [Size], favorites: [Int] = []) -> Plan<Int> {
-  athand.plan(order.map(job => @jobs[job]), job => job, @capacity, @loaded, favorites)
-}
-
-fn Day.listed(self) -> List<Size> { List.filled_by(@jobs.size, job => Size(job)) }
-
-fn Day.is_kept_by(self, order: [Size]) -> Bool {
-  var turn = List.filled(order.size, 0)
-  for at, job in order { turn[job] = at }
-  @befores.all(before => turn[before.first] < turn[before.then])
-    and @rushes.all(rush => turn[rush.job] < rush.within)
-}
+type Day = days.Day<Int>
 
 // Every order of some jobs, with the lowest first job first, and so on.
 fn all_orders(jobs: [Size]) -> List<List<Size>> {
@@ -35,63 +13,64 @@ fn all_orders(jobs: [Size]) -> List<List<Size>> {
 }
 
 // The rules for a list of any length. Returns the order.
-fn Day.check(self) -> List<Size> {
-  chosen = @schedule()
-  expect chosen.order.sorted() == @listed() and @is_kept_by(chosen.order)
-  expect chosen.plan == @plan(chosen.order)
-  expect chosen.listed_loads == @plan(@listed()).load_count()
-  if @is_kept_by(@listed()) {
-    expect chosen.plan.load_count() < chosen.listed_loads or chosen.order == @listed()
+fn check(day: Day) -> List<Size> {
+  chosen = day.schedule()
+  expect chosen.order.sorted() == day.listed() and day.is_kept_by(chosen.order)
+  expect chosen.plan == day.plan(chosen.order)
+  expect chosen.listed_loads == day.plan(day.listed()).load_count()
+  if day.is_kept_by(day.listed()) {
+    expect chosen.plan.load_count() < chosen.listed_loads or chosen.order == day.listed()
   }
 
   chosen.order
 }
 
-fn Day.due_within(self, turns: Int) -> List<Size> {
-  var due = Set.of(@rushes.filter(rush => rush.within <= turns).map(rush => rush.job))
-  for _ in @jobs {
-    for before in @befores {
+fn due_within(day: Day, turns: Int) -> List<Size> {
+  var due = Set.of(day.rushes.filter(rush => rush.within <= turns).map(rush => rush.job))
+  for _ in day.jobs {
+    for before in day.befores {
       if due.has(before.then) { due.add(before.first) }
     }
   }
 
-  @listed().filter(job => due.has(job))
+  day.listed().filter(job => due.has(job))
 }
 
 // Tries every order.
-fn Day.check_fully(self) {
-  named = @befores.flat_map(before => [before.first, before.then]) + @rushes.map(rush => rush.job)
-  if named.first_where(job => job < 0 or job >= @jobs.size) is some(job) {
-    expect @schedule() fails Conflict.no_such_job(job)
+fn check_fully(day: Day) {
+  named =
+    day.befores.flat_map(before => [before.first, before.then]) + day.rushes.map(rush => rush.job)
+  if named.first_where(job => job < 0 or job >= day.jobs.size) is some(job) {
+    expect day.schedule() fails Conflict.no_such_job(job)
     return
   }
 
-  orders = all_orders(@listed())
-  allowed = orders.filter(order => @is_kept_by(order))
-  if allowed.min_by(order => @plan(order).load_count()) is some(best) {
-    expect @check() == best
+  orders = all_orders(day.listed())
+  allowed = orders.filter(order => day.is_kept_by(order))
+  if allowed.min_by(order => day.plan(order).load_count()) is some(best) {
+    expect check(day) == best
     return
   }
 
-  unrushed = Day { ..self, rushes: [] }
+  unrushed = Day { ..day, rushes: [] }
   if orders.any(order => unrushed.is_kept_by(order)) {
-    turns =
-      @listed().first_where(turns => @due_within(turns).size > turns) else panic("too many are due")
-    due = @due_within(turns)
-    expect @schedule() fails Conflict.too_many_due(turns, due)
+    turns = day.listed().first_where(turns => due_within(day, turns).size > turns)
+      else panic("too many are due")
+    due = due_within(day, turns)
+    expect day.schedule() fails Conflict.too_many_due(turns, due)
     return
   }
 
-  circle = @circle()
+  circle = circle_in(day)
   expect circle.first() == some(circle.min() else panic("a circle has a job"))
   expect Set.of(circle).size == circle.size
   for at, first in circle {
-    expect @befores.has(Before { first, then: circle[(at + 1) % circle.size] })
+    expect day.befores.has(Before { first, then: circle[(at + 1) % circle.size] })
   }
 }
 
-fn Day.circle(self) -> List<Size> {
-  _ = @schedule() catch Conflict(:circle(jobs)) { return jobs }
+fn circle_in(day: Day) -> List<Size> {
+  _ = day.schedule() catch Conflict(:circle(jobs)) { return jobs }
   panic("it wasn't refused")
 }
 
@@ -107,23 +86,26 @@ fn random_day(edit rng: random.Rng, job_count: Size) -> Day {
     if rng.below(4) == 0 { none } else { some(Int(rng.below(things))) }
   })
 
-  Day { jobs, capacity, loaded, befores: [], rushes: [] }
+  Day { jobs, capacity, loaded }
 }
 
 // Adds conditions that some order keeps, which is sometimes the list's own.
-fn Day.add_conditions(edit self, edit rng: random.Rng) {
-  var order = @listed()
+fn add_conditions(edit day: Day, edit rng: random.Rng) {
+  var order = day.listed()
   if rng.below(3) > 0 { rng.shuffle(edit order) }
   for _ in 0..rng.below(order.size + 1) {
     (first, then) = (rng.below(order.size), rng.below(order.size))
     if first < then {
-      @befores.push(Before { first: order[first], then: order[then] })
+      day.befores.push(Before { first: order[first], then: order[then] })
     }
   }
 
   for _ in 0..rng.below(1 + rng.below(order.size + 1)) {
     turn = rng.below(order.size)
-    @rushes.push(Rush { job: order[turn], within: turn + 1 + rng.below(1 + rng.below(order.size)) })
+    day.rushes.push(Rush {
+      job: order[turn],
+      within: turn + 1 + rng.below(1 + rng.below(order.size)),
+    })
   }
 }
 
@@ -146,7 +128,7 @@ test "any few jobs and conditions get the best order, or the right conflict" (
     rushes: rushes.map(((job, within)) => Rush { job, within }),
   }
 
-  day.check_fully()
+  check_fully(day)
 }
 
 // Generated conditions mostly name a job that isn't there. These never do.
@@ -165,7 +147,7 @@ test "conditions that may clash get the best order, or the right conflict" {
       within: rng.below(count + 2),
     })
 
-    day.check_fully()
+    check_fully(day)
   }
 }
 
@@ -173,20 +155,20 @@ test "with 7 or 8 jobs, no order takes fewer loads" {
   var rng = random.new(2)
   for round in 0..16 {
     var day = random_day(edit rng, 7 + round % 2)
-    if round >= 4 { day.add_conditions(edit rng) }
-    day.check_fully()
+    if round >= 4 { add_conditions(edit day, edit rng) }
+    check_fully(day)
   }
 }
 
 // Tries taking each job out, and putting it back everywhere else.
-fn Day.check_no_move_saves(self) {
-  order = @check()
-  loads = @plan(order).load_count()
+fn check_no_move_saves(day: Day) {
+  order = check(day)
+  loads = day.plan(order).load_count()
   for from, job in order {
     for to in 0..order.size {
       var moved = order.filter(other => other != job)
       moved.insert(to, job)
-      expect to == from or not @is_kept_by(moved) or @plan(moved).load_count() >= loads
+      expect to == from or not day.is_kept_by(moved) or day.plan(moved).load_count() >= loads
     }
   }
 }
@@ -195,9 +177,9 @@ test "with up to 60 jobs, moving one never saves a load" {
   var rng = random.new(3)
   for count in [9, 9, 10, 12, 15, 20, 30, 45, 59, 60] {
     var day = random_day(edit rng, count)
-    day.check_no_move_saves()
-    day.add_conditions(edit rng)
-    day.check_no_move_saves()
+    check_no_move_saves(day)
+    add_conditions(edit day, edit rng)
+    check_no_move_saves(day)
   }
 }
 
@@ -205,9 +187,9 @@ test "a long list keeps its conditions, and never gets more loads" {
   var rng = random.new(4)
   for count in [61, 62, 100, 250] {
     var day = random_day(edit rng, count)
-    _ = day.check()
-    day.add_conditions(edit rng)
-    _ = day.check()
+    _ = check(day)
+    add_conditions(edit day, edit rng)
+    _ = check(day)
   }
 }
 
@@ -215,14 +197,14 @@ test "favorites change a chosen order's plan as they would any plan, and nothing
   var rng = random.new(7), changed = 0
   for count in List.filled_by(200, round => round % 8) + [9, 12, 61] {
     var day = random_day(edit rng, count)
-    day.add_conditions(edit rng)
+    add_conditions(edit day, edit rng)
 
     // Favorites only matter on a full machine, so this fills it with things that aren't needed.
     while day.loaded.size < day.capacity { day.loaded.push(-1 - day.loaded.size) }
-    favorites = List.filled_by(1 + rng.below(6), _ => rng.below(10) - 5)
     plain = day.schedule()
-    favoring = day.schedule(favorites)
-    expect favoring == athand.Schedule { ..plain, plan: day.plan(plain.order, favorites) }
+    day.favorites = List.filled_by(1 + rng.below(6), _ => rng.below(10) - 5)
+    favoring = day.schedule()
+    expect favoring == athand.Schedule { ..plain, plan: day.plan(plain.order) }
     expect favoring.plan.load_count() == plain.plan.load_count()
     changed += Int(favoring != plain)
   }
@@ -234,8 +216,8 @@ test "a long list that hides a perfect order comes close to it" {
   // Each job needs one thing more than the last, so 505 loads would do.
   var jobs = List.filled_by(500, job => List.filled_by(6, at => job + at)), rng = random.new(5)
   rng.shuffle(edit jobs)
-  day = Day { jobs, capacity: 6, loaded: [], befores: [], rushes: [] }
-  expect day.plan(day.check()).load_count() <= 510
+  day = Day { jobs, capacity: 6 }
+  expect day.plan(check(day)).load_count() <= 510
 }
 
 // The random search usually leaves no move to make. These jobs need so much that it's cut short.
@@ -243,5 +225,5 @@ test "with 60 jobs of many needs, moving one still never saves a load" {
   set_time_limit(120s)
   var rng = random.new(6)
   jobs = List.filled_by(60, _ => List.filled_by(120, _ => Int(rng.below(400))))
-  Day { jobs, capacity: 130, loaded: [], befores: [], rushes: [] }.check_no_move_saves()
+  check_no_move_saves(Day { jobs, capacity: 130 })
 }
