@@ -1,34 +1,18 @@
 // A proposal that broke a condition, or was miscounted, would only be passed over. The public call
 // wouldn't show that, so these tests ask the searches directly.
 import random
-import ../athand { Before, Rush }
-
-// Conditions that a hidden order keeps, with little to spare.
-fn random_conditions(edit rng: random.Rng, count: Size) -> Conditions {
-  var hidden = List.filled_by(count, job => Int(job))
-  rng.shuffle(edit hidden)
-  var befores = List<Before>(), rushes = List<Rush>()
-  for _ in 0..rng.below(2 * count) {
-    (one, other) = (rng.below(count), rng.below(count))
-    if one < other {
-      befores.push(Before { first: hidden[one], then: hidden[other] })
-    }
-
-    if one > other {
-      rushes.push(Rush { job: hidden[one], within: one + 1 + rng.below(3) })
-    }
-  }
-
-  Conditions.new(count, befores, rushes)
-}
+import ../tests/drawing { Day, add_conditions }
+import ../tests/order_checks { check_no_move_saves }
 
 test "a draft keeps every condition, however little effort it's given, and so does its polish" {
   var rng = random.new(1)
   for _ in 0..300 {
     count = 1 + rng.below(300)
     needs = List.filled_by(count, _ => List.filled_by(rng.below(4), _ => rng.below(8)))
-    conditions = random_conditions(edit rng, count)
-    jobs = Numbered.new(needs, 3, _ => false)
+    var day = Day { jobs: needs, capacity: 3 }
+    add_conditions(edit day, edit rng, :tight)
+    conditions = Conditions.new(count, day.befores, day.rushes)
+    jobs = Numbered.new(day.jobs, day.capacity, _ => false)
     for effort in [0, 200_000] {
       for staging in [stages.by_depth(conditions), stages.by_group(jobs, conditions)] {
         expect draft.order(jobs, conditions, staging, effort) is some(order)
@@ -74,21 +58,14 @@ test "settling a poor order leaves no move that saves a load" {
   for _ in 0..200 {
     count = 9 + rng.below(12)
     needs = List.filled_by(count, _ => List.filled_by(rng.below(5), _ => rng.below(12)))
-    conditions = random_conditions(edit rng, count)
+    var day = Day { jobs: needs, capacity: 4 }
+    add_conditions(edit day, edit rng, :tight)
+    conditions = Conditions.new(count, day.befores, day.rushes)
+    jobs = Numbered.new(day.jobs, day.capacity, _ => false)
     start = conditions.some_order
-    var whole =
-      Stretch.new(Numbered.new(needs, 4, _ => false), conditions, start.map(job => [job]), 0)
+    var whole = Stretch.new(jobs, conditions, start.map(job => [job]), 0)
     settled = (search.settle(edit whole) else panic("the start is allowed")).map(at => start[at])
-    expect conditions.allow(settled)
-
-    work = Work.new(needs, 4, List<Int?>())
-    loads = plan_of(work.reordered(settled)).load_count()
-    for job in settled {
-      for to in 0..count {
-        var moved = settled.filter(other => other != job)
-        moved.insert(to, job)
-        expect not conditions.allow(moved) or plan_of(work.reordered(moved)).load_count() >= loads
-      }
-    }
+    expect conditions.allow(settled) and day.is_kept_by(settled)
+    check_no_move_saves(day, settled)
   }
 }

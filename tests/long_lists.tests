@@ -1,9 +1,16 @@
 // Checks how few loads long lists get, on days whose best order is known.
 import athand { Before, Rush }
 import random
-import ./days
+import ./drawing { Day, add_befores }
+import ./order_checks { check_schedule }
 
-type Day = days.Day<Int>
+test "a long list that hides a perfect order comes close to it" {
+  // Each job needs one thing more than the last, so 505 loads would do.
+  var jobs = List.filled_by(500, job => List.filled_by(6, at => job + at)), rng = random.new(5)
+  rng.shuffle(edit jobs)
+  day = Day { jobs, capacity: 6 }
+  expect day.plan(check_schedule(day)).load_count() <= 510
+}
 
 // Job i needs `width` numbers in a row. The rows start `step` apart, and are listed out of order.
 fn rows(count: Size, width: Size, step: Size, stride: Size) -> List<List<Int>> {
@@ -121,11 +128,8 @@ fn families(edit rng: random.Rng, count: Size, most_jobs: Size, capacity: Size) 
     }
   }
 
-  for _ in 0..rng.below(2 * day.jobs.size) {
-    (first, then) = (rng.below(day.jobs.size), rng.below(day.jobs.size))
-    if first < then { day.befores.push(Before { first, then }) }
-  }
-
+  draws = rng.below(2 * day.jobs.size)
+  add_befores(edit day, edit rng, day.listed(), draws)
   day
 }
 

@@ -2,27 +2,13 @@
 // model.tests checks, and shares nothing with the code that chooses.
 import athand { Before, Conflict, Rush }
 import random
-import ./days
-
-type Day = days.Day<Int>
+import ./drawing { Day, add_conditions }
+import ./order_checks { check_no_move_saves, check_schedule }
 
 // Every order of some jobs, with the lowest first job first, and so on.
 fn all_orders(jobs: [Size]) -> List<List<Size>> {
   if jobs.is_empty() { return [[]] }
   jobs.flat_map(first => all_orders(jobs.filter(job => job != first)).map(rest => [first] + rest))
-}
-
-// The rules for a list of any length. Returns the order.
-fn check(day: Day) -> List<Size> {
-  chosen = day.schedule()
-  expect chosen.order.sorted() == day.listed() and day.is_kept_by(chosen.order)
-  expect chosen.plan == day.plan(chosen.order)
-  expect chosen.listed_loads == day.plan(day.listed()).load_count()
-  if day.is_kept_by(day.listed()) {
-    expect chosen.plan.load_count() < chosen.listed_loads or chosen.order == day.listed()
-  }
-
-  chosen.order
 }
 
 fn due_within(day: Day, turns: Int) -> List<Size> {
@@ -48,7 +34,7 @@ fn check_fully(day: Day) {
   orders = all_orders(day.listed())
   allowed = orders.filter(order => day.is_kept_by(order))
   if allowed.min_by(order => day.plan(order).load_count()) is some(best) {
-    expect check(day) == best
+    expect check_schedule(day) == best
     return
   }
 
@@ -87,26 +73,6 @@ fn random_day(edit rng: random.Rng, job_count: Size) -> Day {
   })
 
   Day { jobs, capacity, loaded }
-}
-
-// Adds conditions that some order keeps, which is sometimes the list's own.
-fn add_conditions(edit day: Day, edit rng: random.Rng) {
-  var order = day.listed()
-  if rng.below(3) > 0 { rng.shuffle(edit order) }
-  for _ in 0..rng.below(order.size + 1) {
-    (first, then) = (rng.below(order.size), rng.below(order.size))
-    if first < then {
-      day.befores.push(Before { first: order[first], then: order[then] })
-    }
-  }
-
-  for _ in 0..rng.below(1 + rng.below(order.size + 1)) {
-    turn = rng.below(order.size)
-    day.rushes.push(Rush {
-      job: order[turn],
-      within: turn + 1 + rng.below(1 + rng.below(order.size)),
-    })
-  }
 }
 
 type Thing = Int where 0 <= it < 5
@@ -155,21 +121,8 @@ test "with 7 or 8 jobs, no order takes fewer loads" {
   var rng = random.new(2)
   for round in 0..16 {
     var day = random_day(edit rng, 7 + round % 2)
-    if round >= 4 { add_conditions(edit day, edit rng) }
+    if round >= 4 { add_conditions(edit day, edit rng, :loose) }
     check_fully(day)
-  }
-}
-
-// Tries taking each job out, and putting it back everywhere else.
-fn check_no_move_saves(day: Day) {
-  order = check(day)
-  loads = day.plan(order).load_count()
-  for from, job in order {
-    for to in 0..order.size {
-      var moved = order.filter(other => other != job)
-      moved.insert(to, job)
-      expect to == from or not day.is_kept_by(moved) or day.plan(moved).load_count() >= loads
-    }
   }
 }
 
@@ -177,9 +130,9 @@ test "with up to 60 jobs, moving one never saves a load" {
   var rng = random.new(3)
   for count in [9, 9, 10, 12, 15, 20, 30, 45, 59, 60] {
     var day = random_day(edit rng, count)
-    check_no_move_saves(day)
-    add_conditions(edit day, edit rng)
-    check_no_move_saves(day)
+    check_no_move_saves(day, check_schedule(day))
+    add_conditions(edit day, edit rng, :loose)
+    check_no_move_saves(day, check_schedule(day))
   }
 }
 
@@ -187,9 +140,9 @@ test "a long list keeps its conditions, and never gets more loads" {
   var rng = random.new(4)
   for count in [61, 62, 100, 250] {
     var day = random_day(edit rng, count)
-    _ = check(day)
-    add_conditions(edit day, edit rng)
-    _ = check(day)
+    _ = check_schedule(day)
+    add_conditions(edit day, edit rng, :loose)
+    _ = check_schedule(day)
   }
 }
 
@@ -197,7 +150,7 @@ test "favorites change a chosen order's plan as they would any plan, and nothing
   var rng = random.new(7), changed = 0
   for count in List.filled_by(200, round => round % 8) + [9, 12, 61] {
     var day = random_day(edit rng, count)
-    add_conditions(edit day, edit rng)
+    add_conditions(edit day, edit rng, :loose)
 
     // Favorites only matter on a full machine, so this fills it with things that aren't needed.
     while day.loaded.size < day.capacity { day.loaded.push(-1 - day.loaded.size) }
@@ -212,18 +165,11 @@ test "favorites change a chosen order's plan as they would any plan, and nothing
   expect changed >= 10
 }
 
-test "a long list that hides a perfect order comes close to it" {
-  // Each job needs one thing more than the last, so 505 loads would do.
-  var jobs = List.filled_by(500, job => List.filled_by(6, at => job + at)), rng = random.new(5)
-  rng.shuffle(edit jobs)
-  day = Day { jobs, capacity: 6 }
-  expect day.plan(check(day)).load_count() <= 510
-}
-
 // The random search usually leaves no move to make. These jobs need so much that it's cut short.
 test "with 60 jobs of many needs, moving one still never saves a load" {
   set_time_limit(120s)
   var rng = random.new(6)
   jobs = List.filled_by(60, _ => List.filled_by(120, _ => Int(rng.below(400))))
-  check_no_move_saves(Day { jobs, capacity: 130 })
+  day = Day { jobs, capacity: 130 }
+  check_no_move_saves(day, check_schedule(day))
 }
