@@ -5,6 +5,33 @@ import ./days
 
 pub type Day = days.Day<Int>
 
+// On an even day every thing is as likely, and on a skewed one the lower things come up more often.
+// A crowded day is even, starts with every place filled, and has no job that needs none or all.
+pub type Mix = even | skewed | crowded
+
+// Returns work that fits, with no conditions and no favorites.
+pub fn draw_day(
+  edit rng: random.Rng,
+  mix: Mix,
+  capacity: Size,
+  job_count: Size,
+  thing_count: Size,
+) -> Day {
+  is_crowded = mix == :crowded
+  jobs = List.filled_by(job_count, _ => {
+    need_count = if is_crowded { 1 + rng.below(capacity - 1) } else { rng.below(capacity + 1) }
+    List.filled_by(need_count, _ => {
+      Int(rng.below(if mix == :skewed { 1 + rng.below(thing_count) } else { thing_count }))
+    })
+  })
+
+  loaded = List.filled_by(if is_crowded { capacity } else { rng.below(capacity + 1) }, _ => {
+    if not is_crowded and rng.below(4) == 0 { none } else { some(Int(rng.below(thing_count))) }
+  })
+
+  Day { jobs, capacity, loaded }
+}
+
 // Adds befores that `hidden` keeps, for just under half of the draws.
 pub fn add_befores(edit day: Day, edit rng: random.Rng, hidden: [Size], draws: Size) {
   for _ in 0..draws {

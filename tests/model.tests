@@ -2,6 +2,7 @@
 // shares code with the planner.
 import athand { Plan, Refusal }
 import random
+import ./drawing { Day, draw_day }
 
 type Thing = Int where 0 <= it < 6  // With so few, jobs often share them.
 type Capacity = Size where it <= 7
@@ -192,16 +193,10 @@ test "any input gets the best plan, or the right refusal" (
 test "a busy day gets the best plan" {
   var rng = random.new(1), picker = random.new(3)
   for _ in 0..300 {
-    capacity = 1 + rng.below(5)
-    jobs = List.filled_by(rng.below(30), _ => {
-      List.filled_by(rng.below(capacity + 1), _ => Int(rng.below(6)))
-    })
-
-    loaded = List.filled_by(rng.below(capacity + 1), _ => {
-      if rng.below(4) == 0 { none } else { some(Int(rng.below(6))) }
-    })
-
-    check(jobs, capacity, loaded, List.filled_by(picker.below(5), _ => Int(picker.below(7))))
+    (capacity, job_count) = (1 + rng.below(5), rng.below(30))
+    Day { jobs, loaded, .. } = draw_day(edit rng, :even, capacity, job_count, thing_count: 6)
+    favorites = List.filled_by(picker.below(5), _ => Int(picker.below(7)))
+    check(jobs, capacity, loaded, favorites)
   }
 }
 
@@ -209,12 +204,8 @@ test "a busy day gets the best plan" {
 test "a short day puts its favorites first, unless that costs a load or a favorite" {
   var rng = random.new(4), clashes = 0
   for _ in 0..1_000 {
-    capacity = 2 + rng.below(3)
-    jobs = List.filled_by(3 + rng.below(6), _ => {
-      List.filled_by(1 + rng.below(capacity - 1), _ => Int(rng.below(6)))
-    })
-
-    loaded = List.filled_by(capacity, _ => some(Int(rng.below(6))))
+    (capacity, job_count) = (2 + rng.below(3), 3 + rng.below(6))
+    Day { jobs, loaded, .. } = draw_day(edit rng, :crowded, capacity, job_count, thing_count: 6)
     favorites = List.filled_by(1 + rng.below(3), _ => Int(rng.below(6)))
     check_plan(jobs, capacity, loaded, favorites)
     clashes += Int(wishes_to_keep(jobs, capacity, loaded, favorites).ties_only)
@@ -227,12 +218,8 @@ test "a short day puts its favorites first, unless that costs a load or a favori
 test "naming favorites never leaves fewer of them on" {
   var rng = random.new(5)
   for _ in 0..30_000 {
-    capacity = 3 + rng.below(2)
-    jobs = List.filled_by(3 + rng.below(4), _ => {
-      List.filled_by(1 + rng.below(capacity - 1), _ => Int(rng.below(6)))
-    })
-
-    loaded = List.filled_by(capacity, _ => some(Int(rng.below(6))))
+    (capacity, job_count) = (3 + rng.below(2), 3 + rng.below(4))
+    Day { jobs, loaded, .. } = draw_day(edit rng, :crowded, capacity, job_count, thing_count: 6)
     favorites = List.filled_by(2 + rng.below(3), _ => Int(rng.below(6)))
     plain = athand.plan(jobs, itself, capacity, loaded)
     favoring = athand.plan(jobs, itself, capacity, loaded, favorites)
@@ -248,13 +235,8 @@ test "naming favorites never leaves fewer of them on" {
 test "with many things, each extra place saves what a plan with that place does" {
   var rng = random.new(2)
   for _ in 0..40 {
-    capacity = 1 + rng.below(6)
-    thing_count = 10 + rng.below(50)
-    jobs = List.filled_by(rng.below(200), _ => {
-      List.filled_by(rng.below(capacity + 1), _ => Int(rng.below(1 + rng.below(thing_count))))
-    })
-
-    loaded = List.filled_by(rng.below(capacity + 1), _ => some(Int(rng.below(thing_count))))
+    (capacity, thing_count, job_count) = (1 + rng.below(6), 10 + rng.below(50), rng.below(200))
+    Day { jobs, loaded, .. } = draw_day(edit rng, :skewed, capacity, job_count, thing_count)
     var planned = List.filled_by(thing_count + 1, extra => {
       athand.plan(jobs, itself, capacity + extra, loaded).load_count()
     })

@@ -2,7 +2,7 @@
 // model.tests checks, and shares nothing with the code that chooses.
 import athand { Before, Conflict, Rush }
 import random
-import ./drawing { Day, add_conditions }
+import ./drawing { Day, add_conditions, draw_day }
 import ./order_checks { check_no_move_saves, check_schedule }
 
 // Every order of some jobs, with the lowest first job first, and so on.
@@ -60,19 +60,9 @@ fn circle_in(day: Day) -> List<Size> {
   panic("it wasn't refused")
 }
 
-// Returns work that fits, with no conditions. The lower things are needed more often.
 fn random_day(edit rng: random.Rng, job_count: Size) -> Day {
-  capacity = rng.below(8)
-  things = 2 + rng.below(job_count + 2)
-  jobs = List.filled_by(job_count, _ => {
-    List.filled_by(rng.below(capacity + 1), _ => Int(rng.below(1 + rng.below(things))))
-  })
-
-  loaded = List.filled_by(rng.below(capacity + 1), _ => {
-    if rng.below(4) == 0 { none } else { some(Int(rng.below(things))) }
-  })
-
-  Day { jobs, capacity, loaded }
+  (capacity, thing_count) = (rng.below(8), 2 + rng.below(job_count + 2))
+  draw_day(edit rng, :skewed, capacity, job_count, thing_count)
 }
 
 type Thing = Int where 0 <= it < 5
