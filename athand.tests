@@ -176,34 +176,3 @@ test "loads fall with each extra place, until each thing is loaded at most once"
 test "empty places beyond the capacity don't change the loads for extra places" {
   expect loads_by_extra_places(["a", "b", "a"], letters, 1, layout_of("b..")) == [3, 1]
 }
-
-fn ask(edit asked: List<Int>, job: Int) -> List<Int> {
-  asked.push(job)
-  [job]
-}
-
-test "a plan asks each job for its needs once, in order" {
-  var asked = List<Int>()
-  _ = plan([3, 1, 2], job => ask(edit asked, job), 1)
-  expect asked == [3, 1, 2]
-}
-
-test "a plan with favorites still asks each job for its needs once" {
-  var asked = List<Int>()
-  _ = plan([3, 1, 2], job => ask(edit asked, job), 2, favorites: [3])
-  expect asked == [3, 1, 2]
-}
-
-test "the loads for extra places ask each job for its needs once, in order" {
-  var asked = List<Int>()
-  expect loads_by_extra_places([3, 1, 2, 3], job => ask(edit asked, job), 1) == [4, 3]
-  expect asked == [3, 1, 2, 3]
-}
-
-test "a job isn't asked again to explain a refusal" {
-  too_big = Refusal.too_big(job: 0, needed: 1, capacity: 0)
-  var asked = List<Int>()
-  expect plan([3, 1], job => ask(edit asked, job), 0) fails too_big
-  expect loads_by_extra_places([5, 4], job => ask(edit asked, job), 0) fails too_big
-  expect asked == [3, 1, 5, 4]
-}

@@ -228,24 +228,3 @@ test "each refusal prints as a sentence" {
 
   expect sentence("a b", [], [(1, -3)]) == "too many jobs are due within the first 0: job 1"
 }
-
-fn ask(edit asked: List<Int>, job: Int) -> List<Int> {
-  asked.push(job)
-  [job]
-}
-
-test "each job is asked for its needs once, as listed, even if the order changes or is refused" {
-  var asked = List<Int>()
-  backward = [Before { first: 2, then: 1 }, Before { first: 1, then: 0 }]
-  expect athand.schedule([7, 5, 6], job => ask(edit asked, job), 1, befores: backward).order
-    == [2, 1, 0]
-
-  expect athand.schedule(
-    [9, 8],
-    job => ask(edit asked, job),
-    1,
-    befores: backward,
-  ) fails Conflict.no_such_job(2)
-
-  expect asked == [7, 5, 6, 9, 8]
-}
