@@ -5,7 +5,9 @@ import ./core/machine
 import ./core/work { Work }
 import ./lemmas/replaying
 import ./lemmas/rivals
-import ./rules { all_fits, can_be_kept, can_be_made, changes_in, favorites_left, is_on, is_within }
+import ./rules {
+  all_fits, can_be_kept, can_be_made, changes_in, favorites_left, is_on, is_empty_beyond,
+}
 
 pub data Thread { maker: Text, shade: Int }
 
@@ -19,7 +21,7 @@ fn seen_during<Thing: Key + Copy + Owned>(
 ) -> List<Thing?> {
   require job < jobs.size
   claim if succeeds {
-    is_within(result, capacity) and every thing in jobs[job] { result.has(thing) }
+    is_empty_beyond(result, capacity) and every thing in jobs[job] { result.has(thing) }
   }
 
   plan = athand.plan(jobs, things => things, capacity, loaded, favorites)

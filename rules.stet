@@ -9,12 +9,12 @@ pub spec fn fits<Thing: Key>(things: [Thing], capacity: Int) -> Bool {
 }
 
 // Whether every place beyond the capacity is empty.
-pub spec fn is_within<Thing: Key>(layout: [Thing?], capacity: Int) -> Bool {
+pub spec fn is_empty_beyond<Thing: Key>(layout: [Thing?], capacity: Int) -> Bool {
   every place, held in layout { place < capacity or held is none }
 }
 
 pub spec fn all_fits<Thing: Key>(needs: [List<Thing>], capacity: Int, loaded: [Thing?]) -> Bool {
-  is_within(loaded, capacity) and every things in needs { fits(things, capacity) }
+  is_empty_beyond(loaded, capacity) and every things in needs { fits(things, capacity) }
 }
 
 // Whether this is the first job that doesn't fit, and needs that many different things.
@@ -43,11 +43,11 @@ pub spec fn is_the_reason<Thing: Key>(
       limit == capacity
         and capacity <= place < loaded.size
         and loaded[place] is not none
-        and is_within(loaded[..place], capacity)
+        and is_empty_beyond(loaded[..place], capacity)
     }
     :too_big(job, needed, limit) => {
       limit == capacity
-        and is_within(loaded, capacity)
+        and is_empty_beyond(loaded, capacity)
         and is_first_too_big(needs, job, needed, capacity)
     }
   }
@@ -199,8 +199,8 @@ pub spec fn are_sparing<Thing: Key>(
     and are_sparing(start, earlier, others, needs, job, capacity, favorites, ties_only)
 }
 
-// The same, of a whole plan.
-pub spec fn gives_up_the_furthest<Thing: Key>(
+// The same, of a whole plan. With no favorites, it always gives up what's needed furthest ahead.
+pub spec fn is_sparing_all_day<Thing: Key>(
   start: [Thing?],
   steps: [Step<Thing>],
   needs: [List<Thing>],
@@ -219,7 +219,7 @@ pub spec fn gives_up_the_furthest<Thing: Key>(
     capacity,
     favorites,
     ties_only,
-  ) and gives_up_the_furthest(start, earlier, needs, capacity, favorites, ties_only)
+  ) and is_sparing_all_day(start, earlier, needs, capacity, favorites, ties_only)
 }
 
 // Whether a plan gives up other things ahead of favorites. If a plan that does so takes more loads,
@@ -234,14 +234,14 @@ pub spec fn spares_favorites<Thing: Key + Copy>(
   left = favorites_left(start, steps, capacity, favorites)
   would_be_worse = any other: List<Step<Thing>> {
     is_workable(start, other, needs, capacity)
-      and gives_up_the_furthest(start, other, needs, capacity, favorites, ties_only: false)
+      and is_sparing_all_day(start, other, needs, capacity, favorites, ties_only: false)
       and (loads_in(other) > loads_in(steps)
         or favorites_left(start, other, capacity, favorites) < left)
   }
 
-  gives_up_the_furthest(start, steps, needs, capacity, favorites, ties_only: false)
+  is_sparing_all_day(start, steps, needs, capacity, favorites, ties_only: false)
     or (would_be_worse
-      and gives_up_the_furthest(start, steps, needs, capacity, favorites, ties_only: true))
+      and is_sparing_all_day(start, steps, needs, capacity, favorites, ties_only: true))
 }
 
 // How many favorites are on once these steps are done. One that's in two places counts once.
@@ -362,7 +362,7 @@ pub spec fn is_workable<Thing: Key>(
   needs: [List<Thing>],
   capacity: Int,
 ) -> Bool {
-  is_within(start, capacity)
+  is_empty_beyond(start, capacity)
     and can_be_made(start, changes_in(steps), capacity)
     and serves_each_job(start, steps, needs)
 }
@@ -471,10 +471,11 @@ pub spec fn is_first_overload(
     and (every at in 1..jobs.size { jobs[at - 1] < jobs[at] })
     and (every job in jobs { is_due(job, within, befores, rushes) })
     and covers_rushes(jobs, within, befores, rushes)
-    and every fewer in 0..within { has_room(fewer, befores, rushes) }
+    and every fewer in 0..within { has_enough_turns(fewer, befores, rushes) }
 }
 
-pub spec fn has_room(within: Int, befores: [Before], rushes: [Rush]) -> Bool {
+// Whether no more than `within` jobs are due within that many turns.
+pub spec fn has_enough_turns(within: Int, befores: [Before], rushes: [Rush]) -> Bool {
   any jobs: List<Size> {
     jobs.size <= within and covers_rushes(jobs, within, befores, rushes)
   }

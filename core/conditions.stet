@@ -4,10 +4,10 @@ import ../athand { Before, Conflict, Rush }
 import ../lemmas/conflicts
 import ../lemmas/tables { is_allowed, lists_befores, lists_rushes }
 import ../rules {
-  are_all_known, can_be_kept, covers_rushes, has_room, is_due, is_first_unknown, is_the_conflict,
-  keeps_conditions,
+  are_all_known, can_be_kept, covers_rushes, has_enough_turns, is_due, is_first_unknown,
+  is_the_conflict, keeps_conditions,
 }
-import ./walk { Walk, is_in_order, names_only_jobs }
+import ./walk { Walk, keeps_befores, names_only_jobs }
 
 // For each job, `earlier` lists those that a before puts ahead of it, and `deadline` has its
 // shortest rush, or else the number of jobs. `some_order` keeps every condition.
@@ -110,7 +110,7 @@ fn most_urgent_first(earlier: [List<Size>], deadline: [Size]) -> List<Size> fail
     }
 
     invariant every job, due in deadline { due >= within or urgent.order.has(job) }
-    invariant every fewer in 0..within { tables.has_room(fewer, earlier, deadline) }
+    invariant every fewer in 0..within { tables.has_enough_turns(fewer, earlier, deadline) }
 
     spec placed = urgent.order
     for at, job in jobs {
@@ -151,7 +151,7 @@ pub fn Conditions.allow(self, order: [Size]) -> Bool {
   if order.size != @earlier.size { return false }
   var has_run = List.filled(order.size, false)
   for turn, job in order {
-    invariant is_in_order(order[..turn], @earlier) and has_run.size == order.size
+    invariant keeps_befores(order[..turn], @earlier) and has_run.size == order.size
     invariant every each, has in has_run { has == order[..turn].has(each) }
     invariant every at in 0..turn { at < @deadline[order[at]] }
 

@@ -1,12 +1,12 @@
 // Runs each family of jobs in one go. Jobs are a family if they share a thing, directly or through
 // other jobs. If a family's things all fit together, none of them is then loaded twice.
 
-import ../lemmas/kinship { follows, keeps_together, links_families }
+import ../lemmas/kinship { agrees_with_befores, keeps_together, links_families }
 import ../lemmas/tables
 import ../rules { are_family, names_families }
 import ./conditions { Conditions }
 import ./groups { Groups }
-import ./walk { Walk, is_in_order, names_only_jobs }
+import ./walk { Walk, keeps_befores, names_only_jobs }
 
 // Returns an order that keeps the befores, or none if they don't let the families run one after
 // another. It takes no notice of rushes.
@@ -16,10 +16,10 @@ pub fn order<Thing: Key + Copy + Owned>(
 ) -> List<Size>? {
   proved require conditions.earlier.size == needs.size
   claim every numbers: List<Size> {
-    if names_families(numbers, needs) and follows(numbers, conditions.earlier) {
+    if names_families(numbers, needs) and agrees_with_befores(numbers, conditions.earlier) {
       result is some(jobs)
         and jobs.size == needs.size
-        and is_in_order(jobs, conditions.earlier)
+        and keeps_befores(jobs, conditions.earlier)
         and keeps_together(jobs, numbers)
     }
   }
@@ -29,7 +29,7 @@ pub fn order<Thing: Key + Copy + Owned>(
   proof kinship.leave_no_circle(needs, conditions.earlier, family_of, earlier)
   turn_of = try take_turns(earlier)
   turns = family_of.map(family => turn_of[family])
-  prove follows(turns, conditions.earlier)
+  prove agrees_with_befores(turns, conditions.earlier)
   in_turn(conditions, turns)
 }
 
@@ -85,7 +85,7 @@ fn take_turns(earlier: [List<Size>]) -> List<Size>? {
   claim match result {
     some(turn_of) => turn_of.size == earlier.size
       and turn_of.all_distinct(turn => turn)
-      and follows(turn_of, earlier)
+      and agrees_with_befores(turn_of, earlier)
     none => any circle: List<Size> { walk.goes_round(circle, earlier) }
   }
 
@@ -113,7 +113,9 @@ fn in_turn(conditions: Conditions, turn_of: [Size]) -> List<Size> {
   proved require turn_of.size == conditions.earlier.size
   claim result.size == turn_of.size and every job in result { job < turn_of.size }
   claim result.sorted((one, other) => turn_of[one] < turn_of[other])
-  claim if follows(turn_of, conditions.earlier) { is_in_order(result, conditions.earlier) }
+  claim if agrees_with_befores(turn_of, conditions.earlier) {
+    keeps_befores(result, conditions.earlier)
+  }
 
   jobs = conditions.some_order
   var turns = List.filled_by(jobs.size, at => (turn_of[jobs[at]], Size(at)))

@@ -9,7 +9,7 @@ import ../lemmas/replaying
 import ../lemmas/rivals
 import ../lemmas/swaps { can_go, is_best_swap, next_want }
 import ../rules {
-  are_sparing, can_be_made, changes_in, favorites_left, gives_up_the_furthest, held_after, held_in,
+  are_sparing, can_be_made, changes_in, favorites_left, is_sparing_all_day, held_after, held_in,
   is_fewest, is_layout_after, is_on, is_sparing, leaves_the_most, loads_in, next_need,
   serves_each_job, spares_favorites,
 }
@@ -77,7 +77,7 @@ fn run_once<Thing: Key + Copy + Owned>(
     leaves_the_most(work.start, result.steps, work.needs, work.capacity, favorites)
   }
 
-  claim gives_up_the_furthest(
+  claim is_sparing_all_day(
     work.start, result.steps, work.needs, work.capacity, favorites, ties_only,
   )
   claim result.favorites_left == favorites_left(work.start, result.steps, work.capacity, favorites)
@@ -89,16 +89,15 @@ fn run_once<Thing: Key + Copy + Owned>(
   proof fewest.at_start(work, favorites, machine.place_of)
   for job, things in work.needs {
     // The machine shows where the steps so far lead, and those keep each of the claims above.
-    invariant machine.is_at(work, favorites, job) and machine.follows(work.start, changes_in(steps))
+    invariant machine.is_at(work, favorites, job)
+      and machine.is_reached_by(work.start, changes_in(steps))
     invariant serves_each_job(work.start, steps, work.needs[..job])
     invariant if furthest_goes_first {
       is_unbeaten(work, favorites, job, machine.place_of, loads_in(steps))
     }
 
     // Whether or not that makes the fewest loads, each step gave up what was first to go.
-    invariant gives_up_the_furthest(
-      work.start, steps, work.needs, work.capacity, favorites, ties_only,
-    )
+    invariant is_sparing_all_day(work.start, steps, work.needs, work.capacity, favorites, ties_only)
 
     var changes = List<Change<Thing>>(), places = List<Size>()
     places.reserve(things.size)
@@ -107,7 +106,7 @@ fn run_once<Thing: Key + Copy + Owned>(
 
       // The same holds partway through a job, and the needs that it has loaded stay loaded.
       invariant machine.is_at(work, favorites, job)
-      invariant machine.follows(work.start, changes_in(steps) + changes)
+      invariant machine.is_reached_by(work.start, changes_in(steps) + changes)
       invariant places.size == at
       invariant every i in 0..at { machine.place_of.get(things[i]) == places[i] }
       invariant if furthest_goes_first {
@@ -318,7 +317,7 @@ fn Machine.finish(
 // The rest is only for the proofs.
 
 // Whether the layout is what these changes lead to, and they can all be made.
-spec fn Machine.follows(self, start: [Thing?], changes: [Change<Thing>]) -> Bool {
+spec fn Machine.is_reached_by(self, start: [Thing?], changes: [Change<Thing>]) -> Bool {
   can_be_made(start, changes, @capacity) and is_layout_after(@layout, start, changes)
 }
 

@@ -5,7 +5,7 @@
 // the same answer.
 
 import ../athand { Plan, Schedule, Step }
-import ../lemmas/kinship { follows }
+import ../lemmas/kinship { agrees_with_befores }
 import ../lemmas/rivals
 import ../lemmas/tables { is_allowed }
 import ../rules { all_things, each_fits, is_fewest, is_workable, loads_in, names_families }
@@ -188,6 +188,6 @@ pub spec fn is_neat<Thing: Key>(
 ) -> Bool {
   names_families(numbers, work.needs)
     and each_fits(numbers, work.needs, work.capacity)
-    and follows(numbers, conditions.earlier)
+    and agrees_with_befores(numbers, conditions.earlier)
     and every within in conditions.deadline { within == work.needs.size }
 }

@@ -3,7 +3,7 @@
 import ./conditions { Conditions }
 import ./numbered { Numbered }
 import ./search
-import ./stretch { Stretch, is_batch, is_within, longest }
+import ./stretch { Stretch, is_batch, could_be_order, longest }
 
 // This many batches at each end of a stretch stay put, and stand for the rest of the day.
 const margin = 10
@@ -23,7 +23,8 @@ pub fn order(
   start: [Size],
   effort: Size = usual_effort,
 ) -> List<Size>? {
-  proved require conditions.earlier.size == jobs.needs.size and is_within(start, jobs.needs.size)
+  proved require conditions.earlier.size == jobs.needs.size
+    and could_be_order(start, jobs.needs.size)
 
   var batches = in_batches(jobs, start), done = List<Size>()
   stretch_count = 1 + max(batches.size - longest, 0).ceil_div(stride)
@@ -48,7 +49,7 @@ pub fn order(
 
 // Splits an order wherever the needs change.
 fn in_batches(jobs: Numbered, start: [Size]) -> List<List<Size>> {
-  proved require is_within(start, jobs.needs.size)
+  proved require could_be_order(start, jobs.needs.size)
   claim every batch in result { is_batch(batch, jobs.needs.size) }
 
   var batches = List<List<Size>>()

@@ -14,7 +14,7 @@ import ../lemmas/costs { counts_loads }
 import ../lemmas/counting
 import ../lemmas/nesting { is_taken_with }
 import ../lemmas/picking { picked }
-import ../lemmas/settled { Outcome, has_room, is_blocked, is_settled, open_at }
+import ../lemmas/settled { Outcome, gaps_fit, is_blocked, is_settled, open_at }
 import ../lemmas/shortening { is_alike, is_merging }
 import ../lemmas/waits {
   are_gaps_of, different, firsts_in, idle_since, uses_before, uses_by, waits_in,
@@ -28,7 +28,7 @@ pub data Gap { from: Size, to: Size } where from < to
 // The gaps that are still undecided, in order of `from`. `taken` says how many places are spoken
 // for at each time, by the jobs' own needs and by gaps that are known to be kept.
 type Contest { gaps: List<Gap>, taken: List<Int> }
-  claim is_in_order(@gaps) and every gap in @gaps { gap.to <= @taken.size }
+  claim are_sorted_by_start(@gaps) and every gap in @gaps { gap.to <= @taken.size }
   claim every places in @taken { places >= 0 }
 
 // All the gaps in some work. `first_loads` counts the things that are needed and aren't loaded at
@@ -191,7 +191,7 @@ fn Contest.split(self, capacity: Size) -> (Contest, Contest) {
   for i, gap in @gaps {
     invariant kept == picked(@gaps, is_kept[..i], true)
     invariant dropped == picked(@gaps, is_kept[..i], false)
-    invariant is_in_order(kept) and is_in_order(dropped)
+    invariant are_sorted_by_start(kept) and are_sorted_by_start(dropped)
     invariant every time, net in change {
       net == kept.count(gap => gap.from == time) - kept.count(gap => gap.to == time)
     }
@@ -330,7 +330,7 @@ fn Sweep.drop_last(edit self, contest: Contest, capacity: Size, time: Size) {
 // Merges each run of times in which no gap starts or ends, since only the busiest of them matters.
 // That keeps the work on a contest in proportion to its gaps.
 fn Contest.shortened(take gaps: List<Gap>, taken: [Int]) -> Contest {
-  proved require is_in_order(gaps) and every gap in gaps { gap.to <= taken.size }
+  proved require are_sorted_by_start(gaps) and every gap in gaps { gap.to <= taken.size }
   proved require every places in taken { places >= 0 }
   claim result.gaps.size == old gaps.size
   claim every busiest in result.taken { taken.has(busiest) }
@@ -383,7 +383,7 @@ fn Contest.shortened(take gaps: List<Gap>, taken: [Int]) -> Contest {
 
 // The rest is only for the proofs.
 
-spec fn is_in_order(gaps: [Gap]) -> Bool {
+spec fn are_sorted_by_start(gaps: [Gap]) -> Bool {
   every j in 0..gaps.size {
     every i in 0..j { gaps[i].from <= gaps[j].from }
   }
@@ -393,7 +393,7 @@ spec fn Contest.drops(self, capacity: Int, count: Int) -> Bool {
   settled.drops(@gaps, @taken, capacity, count)
 }
 
-spec fn Contest.keeps_all(self, capacity: Int) -> Bool { has_room(@gaps, @taken, capacity) }
+spec fn Contest.keeps_all(self, capacity: Int) -> Bool { gaps_fit(@gaps, @taken, capacity) }
 
 spec fn Contest.keeps_none(self, capacity: Int) -> Bool { is_settled([], @gaps, @taken, capacity) }
 

@@ -1,7 +1,7 @@
 // Ways to look for a better order of a stretch.
 
 import random
-import ./stretch { Stretch, is_within }
+import ./stretch { Stretch, could_be_order }
 
 // This many jobs have this many orders.
 pub const most_to_try_all = 8
@@ -41,7 +41,7 @@ fn advance(edit order: [Size]) -> Bool {
 // Moves one job at a time for as long as that saves a load. It returns none if the stretch as given
 // breaks a condition.
 pub fn settle(edit stretch: Stretch) -> List<Size>? {
-  claim if result is some(order) { is_within(order, old stretch.size()) }
+  claim if result is some(order) { could_be_order(order, old stretch.size()) }
 
   var order = stretch.as_given(), fewest = try stretch.loads(order), trial = copy order
   loop {
@@ -67,7 +67,7 @@ pub fn settle(edit stretch: Stretch) -> List<Size>? {
 // limits how many jobs and needs it looks at.
 pub fn anneal(edit stretch: Stretch, from: Size, to: Size, effort: Size) -> List<Size>? {
   proved require from <= to <= stretch.size()
-  claim if result is some(order) { is_within(order, old stretch.size()) }
+  claim if result is some(order) { could_be_order(order, old stretch.size()) }
 
   tries = min(50 * (to - from) * (to - from), effort / stretch.effort_of_a_try())
   var order = stretch.as_given(), loads = try stretch.loads(order), trial = copy order

@@ -73,14 +73,14 @@ pub fn Stretch.effort_of_a_try(self) -> Int {
 
 // Returns the fewest loads for an order, or none if it breaks a condition.
 pub fn Stretch.loads(edit self, order: [Size]) -> Int? {
-  proved require is_within(order, @size())
+  proved require could_be_order(order, @size())
   claim @size() == old @size() and if result is some(loads) { 0 <= loads < Int.max_value() }
 
   if @allows(order) { @count_loads(order) } else { none }
 }
 
 fn Stretch.allows(self, order: [Size]) -> Bool {
-  proved require is_within(order, @size())
+  proved require could_be_order(order, @size())
 
   var has_run: u64 = 0, turn = 0
   for batch in order {
@@ -98,7 +98,7 @@ fn Stretch.allows(self, order: [Size]) -> Bool {
 // used of those places, which leaves the longer waits for other things. If there's none, it's a
 // load, and takes the most recently used place of all.
 fn Stretch.count_loads(edit self, order: [Size]) -> Int {
-  proved require is_within(order, @size())
+  proved require could_be_order(order, @size())
   claim @size() == old @size() and 0 <= result < Int.max_value()
 
   // `idle[t]` counts the places that were last used at time t. Bit t - 1 is set if there are any.
@@ -131,7 +131,7 @@ pub fn no_place_is_idle() -> never { panic("a job that fits has a place for each
 
 pub spec fn Stretch.size(self) -> Int { @limits.size }
 
-pub spec fn is_within(order: [Size], size: Int) -> Bool {
+pub spec fn could_be_order(order: [Size], size: Int) -> Bool {
   order.size == size and every at in order { at < size }
 }
 

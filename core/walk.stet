@@ -99,7 +99,7 @@ pub spec fn names_only_jobs(earlier: [List<Size>]) -> Bool {
 }
 
 // Whether these are different jobs, and each comes after those that have to run before it.
-pub spec fn is_in_order(order: [Size], earlier: [List<Size>]) -> Bool {
+pub spec fn keeps_befores(order: [Size], earlier: [List<Size>]) -> Bool {
   order.all_distinct(job => job) and every turn, job in order {
     job < earlier.size and every first in earlier[job] { order[..turn].has(first) }
   }
@@ -130,7 +130,7 @@ pub spec fn leads_to(earlier: [List<Size>], first: Size, then: Size) -> Bool {
 pub spec fn Walk.is_valid(self, earlier: [List<Size>], path: [Visit]) -> Bool {
   @marks.size == earlier.size
     and names_only_jobs(earlier)
-    and is_in_order(@order, earlier)
+    and keeps_befores(@order, earlier)
     and (every job in @order { @marks[job] == :placed })
     and (every job, mark in @marks { mark != :placed or @order.has(job) })
     and (every job, mark in @marks {

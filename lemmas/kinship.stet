@@ -9,7 +9,7 @@ import ../rules {
 import ./counting { count_within }
 
 // Whether no job has a lower number than one that has to run before it.
-pub spec fn follows(numbers: [Size], earlier: [List<Size>]) -> Bool {
+pub spec fn agrees_with_befores(numbers: [Size], earlier: [List<Size>]) -> Bool {
   numbers.size == earlier.size and every job, firsts in earlier {
     every first in firsts { first < numbers.size and numbers[first] <= numbers[job] }
   }
@@ -58,7 +58,7 @@ pub proof fn leave_no_circle<Thing: Key>(
   require families.size == needs.size, needs.size <= Size.max_items()
   require every job, family in family_of { are_family(needs, job, family) }
   claim every numbers: List<Size> {
-    if names_families(numbers, needs) and follows(numbers, earlier) {
+    if names_families(numbers, needs) and agrees_with_befores(numbers, earlier) {
       every circle: List<Size> { not goes_round(circle, families) }
     }
   } by {

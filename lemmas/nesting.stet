@@ -3,7 +3,7 @@
 
 import ../core/savings { Gap }
 import ./settled {
-  Outcome, drops, has_room, is_blocked, is_full, is_settled, last_full, open_at, open_until,
+  Outcome, drops, gaps_fit, is_blocked, is_full, is_settled, last_full, open_at, open_until,
 }
 
 // Whether `more_taken` is what's taken once these gaps are kept too.
@@ -56,7 +56,7 @@ pub proof fn with_more_places(
     if drops(first.dropped, more_taken, more, count) { drops(gaps, taken, more, count) }
   }
 
-  claim if has_room(gaps, taken, more) { has_room(first.dropped, more_taken, more) }
+  claim if gaps_fit(gaps, taken, more) { gaps_fit(first.dropped, more_taken, more) }
   claim is_settled([], first.dropped, more_taken, capacity)
 
   prove every second: Outcome {
@@ -87,7 +87,7 @@ proof fn stays_dropped(
   second: Outcome,
   fewer: Size,
 ) {
-  require has_room(kept, taken, capacity), is_blocked(gap, kept, taken, capacity)
+  require gaps_fit(kept, taken, capacity), is_blocked(gap, kept, taken, capacity)
   require second.settles(kept, taken, fewer), fewer <= capacity
   claim is_blocked(gap, second.kept, taken, fewer)
 

@@ -4,8 +4,8 @@
 
 import ../athand { Change, Step }
 import ../rules {
-  Rival, changes_in, favorites_left, held_after, is_enough, is_on, is_rival, is_within, is_workable,
-  leaves_the_most, loads_in, rival_loads,
+  Rival, changes_in, favorites_left, held_after, is_enough, is_on, is_rival, is_empty_beyond,
+  is_workable, leaves_the_most, loads_in, rival_loads,
 }
 import ./counting { count_within }
 import ./replaying { stays_within }
@@ -81,7 +81,7 @@ pub proof fn leave_no_more<Thing: Key + Copy>(
 
 // Only the things that a layout starts with matter, and not how many empty places it lists.
 pub proof fn ignore_empty_places<Thing: Key>(start: [Thing?], longer: [Thing?]) {
-  require start.is_prefix_of(longer), is_within(longer, start.size)
+  require start.is_prefix_of(longer), is_empty_beyond(longer, start.size)
   claim every rival: Rival<Thing> {
     rival_loads(start, rival.held) == rival_loads(longer, rival.held)
   }

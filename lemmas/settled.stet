@@ -9,7 +9,8 @@ pub spec fn open_until(gaps: [Gap], time: Int, horizon: Int) -> Int {
   gaps.count(gap => gap.from <= time < gap.to <= horizon)
 }
 
-pub spec fn has_room(kept: [Gap], taken: [Int], capacity: Int) -> Bool {
+// Whether, at every time, the gaps that are open fit in the places that aren't taken.
+pub spec fn gaps_fit(kept: [Gap], taken: [Int], capacity: Int) -> Bool {
   every time, places in taken { places + open_at(kept, time) <= capacity }
 }
 
@@ -24,7 +25,7 @@ pub spec fn is_blocked(gap: Gap, kept: [Gap], taken: [Int], capacity: Int) -> Bo
 }
 
 pub spec fn is_settled(kept: [Gap], dropped: [Gap], taken: [Int], capacity: Int) -> Bool {
-  has_room(kept, taken, capacity)
+  gaps_fit(kept, taken, capacity)
     and every gap in dropped { is_blocked(gap, kept, taken, capacity) }
 }
 
@@ -99,7 +100,7 @@ pub proof fn order_is_ignored(
 
 // A contest that keeps nothing with `low` places and has room for everything with `high`.
 pub proof fn at_the_ends(gaps: [Gap], taken: [Int], low: Size, high: Size) {
-  require is_settled([], gaps, taken, low), has_room(gaps, taken, high)
+  require is_settled([], gaps, taken, low), gaps_fit(gaps, taken, high)
   claim gaps.is_empty() or low < high
   claim drops(gaps, taken, low, gaps.size)
   claim every places: Size {
@@ -143,7 +144,7 @@ pub proof fn keeps_the_most(
   horizon: Size,
 ) {
   require best.settles(gaps, taken, capacity)
-  require is_permutation(other.kept + other.dropped, gaps), has_room(other.kept, taken, capacity)
+  require is_permutation(other.kept + other.dropped, gaps), gaps_fit(other.kept, taken, capacity)
   claim other.kept.count(gap => gap.to <= horizon) <= best.kept.count(gap => gap.to <= horizon)
   decreases horizon
 

@@ -2,7 +2,7 @@
 
 import ../core/savings { Gap }
 import ./picking { marks_of, picked }
-import ./settled { Outcome, drops, has_room, is_blocked, is_settled, open_until }
+import ./settled { Outcome, drops, gaps_fit, is_blocked, is_settled, open_until }
 
 // Each time goes into slot `new_time[time + 1] - 1` of `merged`, or is left out if that's -1. A
 // slot has the busiest of the times that went into it.
@@ -45,7 +45,7 @@ pub spec fn is_alike(
   capacity: Int,
 ) -> Bool {
   (every places in merged { places <= capacity })
-    and has_room(long, taken, capacity) == has_room(short, merged, capacity)
+    and gaps_fit(long, taken, capacity) == gaps_fit(short, merged, capacity)
     and is_settled([], long, taken, capacity) == is_settled([], short, merged, capacity)
     and every count: Size {
       if drops(short, merged, capacity, count) { drops(long, taken, capacity, count) }

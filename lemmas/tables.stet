@@ -2,7 +2,7 @@
 // words mean for those, and shows that the two agree.
 
 import ../athand { Before, Rush }
-import ../core/walk { is_ahead, is_closed, is_in_order, names_only_jobs }
+import ../core/walk { is_ahead, is_closed, keeps_befores, names_only_jobs }
 import ../rules {
   are_all_known, can_be_kept, covers_rushes, has_before, is_among_first, keeps_conditions,
   runs_before, runs_each_once,
@@ -30,7 +30,7 @@ pub spec fn lists_rushes(deadline: [Size], rushes: [Rush]) -> Bool {
 pub spec fn is_allowed(order: [Size], earlier: [List<Size>], deadline: [Size]) -> Bool {
   order.size == earlier.size
     and deadline.size == earlier.size
-    and is_in_order(order, earlier)
+    and keeps_befores(order, earlier)
     and every turn, job in order { turn < deadline[job] }
 }
 
@@ -44,7 +44,7 @@ pub spec fn is_due(job: Size, within: Int, earlier: [List<Size>], deadline: [Siz
   }
 }
 
-pub spec fn has_room(within: Int, earlier: [List<Size>], deadline: [Size]) -> Bool {
+pub spec fn has_enough_turns(within: Int, earlier: [List<Size>], deadline: [Size]) -> Bool {
   any jobs: List<Size> {
     jobs.size <= within and covers(jobs, within, earlier, deadline)
   }
@@ -60,7 +60,7 @@ pub spec fn overflows_first(
     and (every at in 1..jobs.size { jobs[at - 1] < jobs[at] })
     and (every job in jobs { is_due(job, within, earlier, deadline) })
     and covers(jobs, within, earlier, deadline)
-    and every fewer in 0..within { has_room(fewer, earlier, deadline) }
+    and every fewer in 0..within { has_enough_turns(fewer, earlier, deadline) }
 }
 
 pub proof fn count_every_job(order: [Size], job_count: Size) {
@@ -73,7 +73,7 @@ pub proof fn count_every_job(order: [Size], job_count: Size) {
 }
 
 pub proof fn show_befores_can_be_kept(order: [Size], earlier: [List<Size>], befores: [Before]) {
-  require lists_befores(earlier, befores), is_in_order(order, earlier)
+  require lists_befores(earlier, befores), keeps_befores(order, earlier)
   require every job in 0..earlier.size { order.has(job) }
   claim can_be_kept(earlier.size, befores, [])
 

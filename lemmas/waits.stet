@@ -4,7 +4,7 @@ import ../core/savings { Gap }
 import ../core/work { Work }
 import ./counting { subset_is_no_larger }
 import ./picking { picked }
-import ./settled { has_room, open_at }
+import ./settled { gaps_fit, open_at }
 
 pub spec data Use<Thing: Key> { job: Size, thing: Thing }
 
@@ -161,7 +161,7 @@ pub proof fn all_have_room<Thing: Key>(
     every x in needs { things.has(x) }
   }
 
-  claim has_room(gaps, taken, things.size)
+  claim gaps_fit(gaps, taken, things.size)
 
   prove every job, places in taken { places + open_at(gaps, job) <= things.size } by {
     each_takes_a_place(work, waits, gaps, job)
