@@ -2,12 +2,13 @@
 
 import ../athand { Before, Conflict, Rush }
 import ../lemmas/conflicts
+import ../lemmas/ranges { are_all_below }
 import ../lemmas/tables { is_allowed, lists_befores, lists_rushes }
 import ../rules {
   are_all_known, can_be_kept, covers_rushes, has_enough_turns, is_due, is_first_unknown,
   is_the_conflict, keeps_conditions,
 }
-import ./walk { Walk, keeps_befores, names_only_jobs }
+import ./walk { Walk, keeps_befores }
 
 // For each job, `earlier` lists those that a before puts ahead of it, and `deadline` has its
 // shortest rush, or else the number of jobs. `some_order` keeps every condition.
@@ -16,7 +17,7 @@ pub type Conditions {
   pub readonly deadline: List<Size>,
   pub readonly some_order: List<Size>,
 }
-  claim @deadline.size == @earlier.size and names_only_jobs(@earlier)
+  claim @deadline.size == @earlier.size and are_all_below(@earlier, @earlier.size)
   claim every within in @deadline { within <= @deadline.size }
   claim is_allowed(@some_order, @earlier, @deadline)
 
@@ -91,7 +92,7 @@ fn known_job(job: Int, job_count: Size) -> Size fails Conflict {
 // Once the jobs with a deadline of `within` or less are placed, the order has just those that are
 // due by then. If they don't fit, they don't in any order.
 fn most_urgent_first(earlier: [List<Size>], deadline: [Size]) -> List<Size> fails Conflict {
-  proved require deadline.size == earlier.size and names_only_jobs(earlier)
+  proved require deadline.size == earlier.size and are_all_below(earlier, earlier.size)
   proved require every within in deadline { within <= deadline.size }
   claim if succeeds { is_allowed(result, earlier, deadline) }
   claim if fails conflict {

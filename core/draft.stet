@@ -2,6 +2,7 @@
 // works from the last turn to the first. That way a job that's ready stays ready, and no choice can
 // cause a rush to be missed.
 
+import ../lemmas/ranges { are_all_below, are_below }
 import ./conditions { Conditions, by_deadline }
 import ./numbered { Numbered }
 
@@ -41,7 +42,7 @@ pub fn order(
   effort: Size = usual_effort,
 ) -> List<Size>? {
   proved require conditions.earlier.size == jobs.needs.size
-    and list_only_jobs(stages, jobs.needs.size)
+    and are_all_below(stages, jobs.needs.size)
 
   job_count = jobs.needs.size
   due = by_deadline(conditions.deadline)
@@ -52,7 +53,7 @@ pub fn order(
   for turn in reverse 0..job_count {
     invariant draft.is_for(jobs)
       and are_below(backward, job_count)
-      and list_only_jobs(stages, job_count)
+      and are_all_below(stages, job_count)
 
     for job in due[turn + 1] { draft.end_a_wait(jobs, job) }
     while draft.newest_ready(jobs) is none {
@@ -199,14 +200,6 @@ pub fn add_to(edit count: Int, change: Int) { count += change }
 
 // The rest is only for the proofs.
 
-spec fn are_below(numbers: [Size], limit: Int) -> Bool {
-  every number in numbers { number < limit }
-}
-
-pub spec fn list_only_jobs(lists: [List<Size>], job_count: Int) -> Bool {
-  every jobs in lists { are_below(jobs, job_count) }
-}
-
 // Whether each list has an item for every job or every thing, and names only those.
 spec fn Draft.is_for(self, jobs: Numbered) -> Bool {
   job_count = jobs.needs.size
@@ -221,6 +214,6 @@ spec fn Draft.is_for(self, jobs: Numbered) -> Bool {
     and are_below(@kind_of, job_count)
     and are_below(@ready_kinds, job_count)
     and are_below(@held, thing_count)
-    and (every ready in @ready { are_below(ready, job_count) })
-    and every kinds in @ready_kinds_with { are_below(kinds, job_count) }
+    and are_all_below(@ready, job_count)
+    and are_all_below(@ready_kinds_with, job_count)
 }

@@ -2,11 +2,12 @@
 // other jobs. If a family's things all fit together, none of them is then loaded twice.
 
 import ../lemmas/kinship { agrees_with_befores, keeps_together, links_families }
+import ../lemmas/ranges { are_all_below }
 import ../lemmas/tables
 import ../rules { are_family, names_families }
 import ./conditions { Conditions }
 import ./groups { Groups }
-import ./walk { Walk, keeps_befores, names_only_jobs }
+import ./walk { Walk, keeps_befores }
 
 // Returns an order that keeps the befores, or none if they don't let the families run one after
 // another. It takes no notice of rushes.
@@ -64,9 +65,9 @@ fn find<Thing: Key + Copy + Owned>(needs: [List<Thing>]) -> List<Size> {
 
 // Lists, for each family, the others that a before puts ahead of it.
 fn earlier_families(family_of: [Size], earlier: [List<Size>]) -> List<List<Size>> {
-  proved require family_of.size == earlier.size and names_only_jobs(earlier)
+  proved require family_of.size == earlier.size and are_all_below(earlier, earlier.size)
   proved require every family in family_of { family < family_of.size }
-  claim result.size == earlier.size and names_only_jobs(result)
+  claim result.size == earlier.size and are_all_below(result, result.size)
   claim links_families(result, family_of, earlier)
 
   var families = List.filled(family_of.size, List<Size>())
@@ -81,7 +82,7 @@ fn earlier_families(family_of: [Size], earlier: [List<Size>]) -> List<List<Size>
 
 // Gives each family a turn after those that are ahead of it, unless they go round in a circle.
 fn take_turns(earlier: [List<Size>]) -> List<Size>? {
-  proved require names_only_jobs(earlier)
+  proved require are_all_below(earlier, earlier.size)
   claim match result {
     some(turn_of) => turn_of.size == earlier.size
       and turn_of.all_distinct(turn => turn)

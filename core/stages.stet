@@ -2,14 +2,14 @@
 // loads a thing for whichever of its jobs are ready, and has to load it again for those that a
 // before held up. Within a stage, few jobs hold up others.
 
+import ../lemmas/ranges { are_all_below }
 import ./conditions { Conditions }
-import ./draft { add_to, list_only_jobs }
+import ./draft { add_to }
 import ./groups { Groups }
 import ./numbered { Numbered }
-import ./walk { names_only_jobs }
 
 pub fn just_one(job_count: Size) -> List<List<Size>> {
-  claim list_only_jobs(result, job_count)
+  claim are_all_below(result, job_count)
 
   [List.filled_by(job_count, job => Size(job))]
 }
@@ -17,7 +17,7 @@ pub fn just_one(job_count: Size) -> List<List<Size>> {
 // A job's stage is the length of the longest chain of befores that leads to it. This suits patches,
 // whatever colors they share.
 pub fn by_depth(conditions: Conditions) -> List<List<Size>> {
-  claim list_only_jobs(result, conditions.earlier.size)
+  claim are_all_below(result, conditions.earlier.size)
 
   var stages = List<List<Size>>(), depth = List.filled(conditions.earlier.size, Size(0))
   for job in conditions.some_order {
@@ -35,7 +35,7 @@ pub fn by_depth(conditions: Conditions) -> List<List<Size>> {
 // others share. This suits families with chains of any length, or with a rush.
 pub fn by_group(jobs: Numbered, conditions: Conditions) -> List<List<Size>> {
   proved require conditions.earlier.size == jobs.needs.size
-  claim list_only_jobs(result, jobs.needs.size)
+  claim are_all_below(result, jobs.needs.size)
 
   line_up(groups_that_fit(jobs), conditions.earlier)
 }
@@ -50,9 +50,9 @@ fn groups_that_fit(jobs: Numbered) -> Groups {
     for thing in things { jobs_with[thing].push(job) }
   }
 
-  prove list_only_jobs(jobs_with, jobs.needs.size)
+  prove are_all_below(jobs_with, jobs.needs.size)
   jobs_with.sort_by_int(sharers => sharers.size)
-  prove list_only_jobs(jobs_with, jobs.needs.size)
+  prove are_all_below(jobs_with, jobs.needs.size)
 
   var groups = Groups.new(jobs.needs.size), things_in = List.filled(jobs.needs.size, 0)
   for sharers in jobs_with {
@@ -89,8 +89,8 @@ fn waits_less(a: Entry, b: Entry) -> Bool {
 // Works from the last stage to the first, and always takes the group that's held up least. So it
 // keeps every before if the groups can run one after another, and most of them if not.
 fn line_up(groups: Groups, earlier: [List<Size>]) -> List<List<Size>> {
-  proved require earlier.size == groups.group_of.size and names_only_jobs(earlier)
-  claim list_only_jobs(result, earlier.size)
+  proved require earlier.size == groups.group_of.size and are_all_below(earlier, earlier.size)
+  claim are_all_below(result, earlier.size)
 
   var waits = List.filled(earlier.size, 0)
   for job, firsts in earlier {
@@ -109,7 +109,7 @@ fn line_up(groups: Groups, earlier: [List<Size>]) -> List<List<Size>> {
 
   var backward = List<List<Size>>(), is_taken = List.filled(earlier.size, false)
   while entries.pop(waits_less) is some(entry) {
-    invariant list_only_jobs(backward, earlier.size)
+    invariant are_all_below(backward, earlier.size)
       and every each in entries.items() { each.group < earlier.size }
     decreases (is_taken.count(taken => not taken), entries.size)
 

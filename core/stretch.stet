@@ -2,6 +2,7 @@
 // batches, which are jobs with the same needs that stay together. An order here is a list of
 // positions in the stretch.
 
+import ../lemmas/ranges { are_below }
 import ./conditions { Conditions }
 import ./numbered { Numbered }
 
@@ -132,9 +133,9 @@ pub fn no_place_is_idle() -> never { panic("a job that fits has a place for each
 pub spec fn Stretch.size(self) -> Int { @limits.size }
 
 pub spec fn could_be_order(order: [Size], size: Int) -> Bool {
-  order.size == size and every at in order { at < size }
+  order.size == size and are_below(order, size)
 }
 
 pub spec fn is_batch(batch: [Size], job_count: Int) -> Bool {
-  batch.size > 0 and every job in batch { job < job_count }
+  batch.size > 0 and are_below(batch, job_count)
 }

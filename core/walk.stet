@@ -2,6 +2,7 @@
 // that have to run before it. It keeps its own stack, since a chain of befores can be very long.
 
 import ../athand { Conflict }
+import ../lemmas/ranges { are_all_below }
 
 type Mark = unseen | on_path | placed
 
@@ -92,12 +93,6 @@ pub spec fn is_ahead(earlier: [List<Size>], first: Size, then: Size) -> Bool {
   then < earlier.size and earlier[then].has(first)
 }
 
-pub spec fn names_only_jobs(earlier: [List<Size>]) -> Bool {
-  every jobs in earlier {
-    every job in jobs { job < earlier.size }
-  }
-}
-
 // Whether these are different jobs, and each comes after those that have to run before it.
 pub spec fn keeps_befores(order: [Size], earlier: [List<Size>]) -> Bool {
   order.all_distinct(job => job) and every turn, job in order {
@@ -129,7 +124,7 @@ pub spec fn leads_to(earlier: [List<Size>], first: Size, then: Size) -> Bool {
 
 pub spec fn Walk.is_valid(self, earlier: [List<Size>], path: [Visit]) -> Bool {
   @marks.size == earlier.size
-    and names_only_jobs(earlier)
+    and are_all_below(earlier, earlier.size)
     and keeps_befores(@order, earlier)
     and (every job in @order { @marks[job] == :placed })
     and (every job, mark in @marks { mark != :placed or @order.has(job) })

@@ -1,12 +1,13 @@
 // Why families that can run one after another are found to, and why that loads nothing twice.
 
-import ../core/walk { goes_round, is_ahead, names_only_jobs }
+import ../core/walk { goes_round, is_ahead }
 import ../core/work { Work }
 import ../rules {
   Rival, are_family, all_things, each_fits, is_enough, is_rival, names_families, rival_loads,
   things_of,
 }
 import ./counting { count_within }
+import ./ranges { are_all_below }
 
 // Whether no job has a lower number than one that has to run before it.
 pub spec fn agrees_with_befores(numbers: [Size], earlier: [List<Size>]) -> Bool {
@@ -32,7 +33,7 @@ pub spec fn links_families(
   earlier: [List<Size>],
 ) -> Bool {
   family_of.size == earlier.size
-    and names_only_jobs(earlier)
+    and are_all_below(earlier, earlier.size)
     and (every job, firsts in earlier {
       every first in firsts {
         family_of[first] == family_of[job] or is_ahead(families, family_of[first], family_of[job])

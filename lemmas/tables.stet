@@ -2,15 +2,16 @@
 // words mean for those, and shows that the two agree.
 
 import ../athand { Before, Rush }
-import ../core/walk { is_ahead, is_closed, keeps_befores, names_only_jobs }
+import ../core/walk { is_ahead, is_closed, keeps_befores }
 import ../rules {
   are_all_known, can_be_kept, covers_rushes, has_before, is_among_first, keeps_conditions,
   runs_before, runs_each_once,
 }
+import ./ranges { are_all_below }
 
 pub spec fn lists_befores(earlier: [List<Size>], befores: [Before]) -> Bool {
   are_all_known(earlier.size, befores, [])
-    and names_only_jobs(earlier)
+    and are_all_below(earlier, earlier.size)
     and (every before in befores { earlier[before.then].has(Size(before.first)) })
     and every then, jobs in earlier {
       every first in jobs { has_before(befores, first, then) }
