@@ -157,7 +157,7 @@ These hold with or without favorites. Where a call is said to end or not to pani
 - `schedule` refuses exactly when `plan` would, or when no order keeps the conditions. The refusal is the first that applies, with the details that are given above.
 - It always ends, and doesn't panic.
 
-rules.stet defines the words that the claims use, and lemmas/rivals.stet shows that its "other ways to run the jobs" include every plan that could be followed. lemmas/fewest.stet says why the plan is the best, lemmas/kinship.stet says why families load nothing twice, and the top of core/savings.stet has a guide to the proof of the extra places.
+rules/ defines the words that the claims use, and lemmas/rivals.stet shows that its "other ways to run the jobs" include every plan that could be followed. lemmas/fewest.stet says why the plan is the best, lemmas/kinship.stet says why families load nothing twice, and the top of core/savings.stet has a guide to the proof of the extra places.
 
 ## Where the proofs stop
 - Stet proves generic code one type at a time. proved.stet does so for things that are Text, Int, a record of both, `u8` or `i8`, with any lists of needs. Other types of thing run the same code. A `needs` that has effects, such as counting its calls, is only tested.

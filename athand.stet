@@ -1,26 +1,34 @@
 // Plans loads and removals for a limited set of places, such as an embroidery machine's needles,
-// when the needs of all the upcoming jobs are known. It gives up what's needed furthest
-// ahead, which makes the fewest loads, or else spares a favorite by a plan that makes no more.
+// when the needs of all the upcoming jobs are known. It gives up what's needed furthest ahead,
+// which makes the fewest loads, or else spares a favorite by a plan that makes no more. It can also
+// show what extra places would save, and choose an order for the jobs that takes few loads.
 //
 // Jobs and places are numbered from 0. A layout is a list of what's in each place, with none for a
 // place that's empty. Any places past the end of the list are empty too.
+//
+// The words that the claims use are defined in rules/. They're written from the spec, are never
+// compiled, and call none of the planner's code.
 
 pub module
 
 import ./core/conditions { Conditions }
 import ./core/draft
-import ./core/stretch
 import ./core/machine
 import ./core/ordering
 import ./core/savings
+import ./core/stretch
 import ./core/work { Work }
 import ./lemmas/replaying
 import ./lemmas/rivals
-import ./rules {
-  all_fits, as_listed, can_be_kept, is_the_conflict, keeps_conditions, can_be_made, changes_in,
-  spares_favorites, is_fewest, is_layout_after, is_table_of_loads, is_the_reason, is_workable,
-  leaves_the_most, lines_up_families, all_things, loads_in, serves_each_job,
+import ./rules/families { lines_up_families }
+import ./rules/fitting { all_fits, is_the_reason }
+import ./rules/loads { is_fewest, is_table_of_loads }
+import ./rules/needs { all_things }
+import ./rules/orders { as_listed, can_be_kept, is_the_conflict, keeps_conditions }
+import ./rules/plans {
+  can_be_made, changes_in, is_layout_after, is_workable, loads_in, serves_each_job,
 }
+import ./rules/sparing { leaves_the_most, spares_favorites }
 
 // Take `remove` out of the place, unless that's none, and then put `load` in.
 pub data Change<Thing> { place: Size, remove: Thing?, load: Thing }

@@ -5,9 +5,10 @@ import ./core/machine
 import ./core/work { Work }
 import ./lemmas/replaying
 import ./lemmas/rivals
-import ./rules {
-  all_fits, can_be_kept, can_be_made, changes_in, favorites_left, is_on, is_empty_beyond,
-}
+import ./rules/fitting { all_fits, is_empty_beyond }
+import ./rules/orders { can_be_kept }
+import ./rules/plans { can_be_made, changes_in, is_on }
+import ./rules/sparing { favorites_left }
 
 pub data Thread { maker: Text, shade: Int }
 

@@ -4,7 +4,7 @@ import ../athand { Before, Conflict, Rush }
 import ../lemmas/conflicts
 import ../lemmas/ranges { are_all_below }
 import ../lemmas/tables { is_allowed, lists_befores, lists_rushes }
-import ../rules {
+import ../rules/orders {
   are_all_known, can_be_kept, covers_rushes, has_enough_turns, is_due, is_first_unknown,
   is_the_conflict, keeps_conditions,
 }

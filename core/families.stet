@@ -4,7 +4,7 @@
 import ../lemmas/kinship { agrees_with_befores, keeps_together, links_families }
 import ../lemmas/ranges { are_all_below }
 import ../lemmas/tables
-import ../rules { are_family, names_families }
+import ../rules/families { are_family, names_families }
 import ./conditions { Conditions }
 import ./groups { Groups }
 import ./walk { Walk, keeps_befores }

@@ -1,7 +1,7 @@
 // Works out when each thing is next needed. A time is a job's position, and the number of jobs
 // stands for "never again".
 
-import ../rules { next_need }
+import ../rules/needs { next_need }
 
 // `first` has the first job that needs each thing. `next[job][i]` is the first job after `job` that
 // needs `needs[job][i]`.

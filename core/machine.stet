@@ -8,10 +8,13 @@ import ../lemmas/fewest { is_unbeaten }
 import ../lemmas/replaying
 import ../lemmas/rivals
 import ../lemmas/swaps { can_go, is_best_swap, next_want }
-import ../rules {
-  are_sparing, can_be_made, changes_in, favorites_left, is_sparing_all_day, held_after, held_in,
-  is_fewest, is_layout_after, is_on, is_sparing, leaves_the_most, loads_in, next_need,
-  serves_each_job, spares_favorites,
+import ../rules/loads { is_fewest }
+import ../rules/needs { next_need }
+import ../rules/plans {
+  can_be_made, changes_in, held_after, held_in, is_layout_after, is_on, loads_in, serves_each_job,
+}
+import ../rules/sparing {
+  are_sparing, favorites_left, is_sparing, is_sparing_all_day, leaves_the_most, spares_favorites,
 }
 import ./lookahead { Lookahead, are_next_needs }
 import ./ranking { Ranking }

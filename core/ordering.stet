@@ -5,10 +5,13 @@
 // the same answer.
 
 import ../athand { Plan, Schedule, Step }
-import ../lemmas/kinship { agrees_with_befores }
+import ../lemmas/kinship { is_neat }
 import ../lemmas/rivals
 import ../lemmas/tables { is_allowed }
-import ../rules { all_things, each_fits, is_fewest, is_workable, loads_in, names_families }
+import ../rules/loads { is_fewest }
+import ../rules/needs { all_things }
+import ../rules/plans { is_workable, loads_in }
+import ../rules/orders
 import ./conditions { Conditions }
 import ./draft
 import ./families
@@ -164,7 +167,7 @@ spec fn is_sound<Thing: Key + Copy + Owned>(
   work: Work<Thing>,
   conditions: Conditions,
 ) -> Bool {
-  listed = rules.as_listed(work.needs.size)
+  listed = orders.as_listed(work.needs.size)
   is_allowed(best.order, conditions.earlier, conditions.deadline)
     and best.plan.start == work.start
     and best.plan.steps == machine.run(work.reordered(best.order), [])
@@ -178,16 +181,4 @@ spec fn is_sound<Thing: Key + Copy + Owned>(
 spec fn is_best<Thing: Key>(steps: [Step<Thing>], work: Work<Thing>) -> Bool {
   is_workable(work.start, steps, work.needs, work.capacity)
     and is_fewest(loads_in(steps), work.needs, work.capacity, work.start)
-}
-
-// Whether there's no rush, and the families each fit and can run from the lowest number up.
-pub spec fn is_neat<Thing: Key>(
-  numbers: [Size],
-  work: Work<Thing>,
-  conditions: Conditions,
-) -> Bool {
-  names_families(numbers, work.needs)
-    and each_fits(numbers, work.needs, work.capacity)
-    and agrees_with_befores(numbers, conditions.earlier)
-    and every within in conditions.deadline { within == work.needs.size }
 }

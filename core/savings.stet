@@ -19,7 +19,7 @@ import ../lemmas/shortening { is_alike, is_merging }
 import ../lemmas/waits {
   are_gaps_of, different, firsts_in, idle_since, uses_before, uses_by, waits_in,
 }
-import ../rules { is_least, is_table_of_loads }
+import ../rules/loads { is_least, is_table_of_loads }
 import ./work { Work }
 
 // The thing isn't needed at the times `from..to`, and is needed at `to`.

@@ -2,7 +2,7 @@
 
 import ../athand { Refusal }
 import ../lemmas/counting
-import ../rules { all_fits, fits, is_the_reason }
+import ../rules/fitting { all_fits, fits, is_the_reason }
 
 // `needs` has a list for each job, and `start` is the layout before the first.
 pub type Work<Thing: Key> {

@@ -1,7 +1,7 @@
 // Why each conflict means that no order keeps the conditions.
 
 import ../athand { Before, Conflict, Rush }
-import ../rules {
+import ../rules/orders {
   can_be_kept, covers_rushes, is_among_first, is_circle, is_first_overload, is_first_unknown,
   is_the_conflict, keeps_conditions, runs_before,
 }

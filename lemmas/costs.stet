@@ -3,7 +3,7 @@
 
 import ../core/savings { Gap }
 import ../core/work { Work }
-import ../rules { Rival, is_enough, is_fewest, is_rival, rival_loads }
+import ../rules/loads { Rival, is_enough, is_fewest, is_rival, rival_loads }
 import ./counting { subset_is_no_larger }
 import ./picking { marks_of, picked }
 import ./settled { Outcome, drops, open_at }

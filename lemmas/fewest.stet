@@ -10,7 +10,8 @@
 
 import ../athand { Change }
 import ../core/work { Work }
-import ../rules { Rival, all_things, is_fewest, is_rival, rival_loads }
+import ../rules/loads { Rival, is_fewest, is_rival, rival_loads }
+import ../rules/needs { all_things }
 import ./counting { count_within, keys_are_listed }
 import ./rivals { pays_to_leave_more }
 import ./swaps { can_go, is_best_swap, next_want }

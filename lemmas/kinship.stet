@@ -1,11 +1,11 @@
 // Why families that can run one after another are found to, and why that loads nothing twice.
 
+import ../core/conditions { Conditions }
 import ../core/walk { goes_round, is_ahead }
 import ../core/work { Work }
-import ../rules {
-  Rival, are_family, all_things, each_fits, is_enough, is_rival, names_families, rival_loads,
-  things_of,
-}
+import ../rules/families { are_family, each_fits, names_families, things_of }
+import ../rules/loads { Rival, is_enough, is_rival, rival_loads }
+import ../rules/needs { all_things }
 import ./counting { count_within }
 import ./ranges { are_all_below }
 
@@ -14,6 +14,18 @@ pub spec fn agrees_with_befores(numbers: [Size], earlier: [List<Size>]) -> Bool 
   numbers.size == earlier.size and every job, firsts in earlier {
     every first in firsts { first < numbers.size and numbers[first] <= numbers[job] }
   }
+}
+
+// Whether there's no rush, and the families each fit and can run from the lowest number up.
+pub spec fn is_neat<Thing: Key>(
+  numbers: [Size],
+  work: Work<Thing>,
+  conditions: Conditions,
+) -> Bool {
+  names_families(numbers, work.needs)
+    and each_fits(numbers, work.needs, work.capacity)
+    and agrees_with_befores(numbers, conditions.earlier)
+    and every within in conditions.deadline { within == work.needs.size }
 }
 
 // Whether an order runs the jobs that have each number in one go.

@@ -1,7 +1,8 @@
 // Facts about making a plan's changes in order.
 
 import ../athand { Change }
-import ../rules { are_sparing, can_be_made, held_after, held_in, is_layout_after, is_sparing }
+import ../rules/plans { can_be_made, held_after, held_in, is_layout_after }
+import ../rules/sparing { are_sparing, is_sparing }
 
 // Making more changes to a layout is the same as making them all from the start.
 pub proof fn carries_on<Thing: Key>(

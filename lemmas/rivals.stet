@@ -3,10 +3,10 @@
 // too few, and `rival_loads` doesn't count too many.
 
 import ../athand { Change, Step }
-import ../rules {
-  Rival, changes_in, favorites_left, held_after, is_enough, is_on, is_rival, is_empty_beyond,
-  is_workable, leaves_the_most, loads_in, rival_loads,
-}
+import ../rules/fitting { is_empty_beyond }
+import ../rules/loads { Rival, is_enough, is_rival, rival_loads }
+import ../rules/plans { changes_in, held_after, is_on, is_workable, loads_in }
+import ../rules/sparing { favorites_left, leaves_the_most }
 import ./counting { count_within }
 import ./replaying { stays_within }
 

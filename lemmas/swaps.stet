@@ -2,7 +2,7 @@
 
 import ../athand { Change }
 import ../core/work { Work }
-import ../rules { next_need }
+import ../rules/needs { next_need }
 import ./counting { subset_is_no_larger }
 
 // Whether a change, from holding `before` to holding `after`, loads one of a job's missing needs,

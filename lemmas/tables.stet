@@ -3,7 +3,7 @@
 
 import ../athand { Before, Rush }
 import ../core/walk { is_ahead, is_closed, keeps_befores }
-import ../rules {
+import ../rules/orders {
   are_all_known, can_be_kept, covers_rushes, has_before, is_among_first, keeps_conditions,
   runs_before, runs_each_once,
 }
