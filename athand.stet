@@ -12,7 +12,7 @@
 pub module
 
 import ./core/conditions { Conditions }
-import ./core/draft
+import ./core/counts
 import ./core/machine
 import ./core/ordering
 import ./core/savings
@@ -216,7 +216,7 @@ pub fn schedule<Job, Thing: Key + Copy + Owned>(
 
   // The exceptions are totals that would take 2^63 needs or befores to overflow, and a check that a
   // job which fits has a place for each need.
-  claim never panics except [prelude.Slice.sum, draft.add_to, stretch.no_place_is_idle]
+  claim never panics except [prelude.Slice.sum, counts.add_to, stretch.no_place_is_idle]
   claim terminates
 
   checked = Work.new(jobs.map(needs), capacity, loaded)

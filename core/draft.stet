@@ -4,21 +4,26 @@
 
 import ../lemmas/ranges { are_all_below, are_below }
 import ./conditions { Conditions, by_deadline }
+import ./counts { add_to }
 import ./numbered { Numbered }
 
-// To keep each choice quick, a large machine is treated as a smaller one. It still has this many
-// places, and as far as the effort allows, room for this many of the widest job.
+// This many places are always quick enough to keep track of.
 const fewest_places = 256
+
+// Wide jobs get more places, with room for this many of the widest.
 const jobs_with_room = 4
 
 // This takes about two seconds, and only a long list uses it all.
 const usual_effort = 600_000_000
 
+// Besides its befores, a job waits for two things: for the draft to work back to its deadline, and
+// for its stage to begin. `order` ends each of those waits once.
+const waits_for_deadline_and_stage = 2
+
 // Jobs with the same needs are of one kind, which is named by the first of them.
 type Draft {
   kind_of: List<Size>,
-  // For each job, its befores whose other job isn't placed, and one each for its deadline and its
-  // stage.
+  // For each job, its waits that haven't ended. It waits for each job that has to run after it.
   waits: List<Int>,
   ready: List<List<Size>>,  // For each kind, its jobs that wait for nothing.
   uses_left: List<Int>,     // For each thing, the jobs that need it and aren't placed.
@@ -47,8 +52,7 @@ pub fn order(
   job_count = jobs.needs.size
   due = by_deadline(conditions.deadline)
   effort_each = effort / max(job_count, 1)
-  widest = jobs.needs.map(things => things.size).max() else 0
-  places = min(jobs.capacity, max(fewest_places, min(jobs_with_room * widest, effort_each)))
+  places = places_to_track(jobs, effort_each)
   var draft = Draft.new(jobs, conditions), backward = List<Size>()
   for turn in reverse 0..job_count {
     invariant draft.is_for(jobs)
@@ -70,6 +74,18 @@ pub fn order(
   backward.reversed()
 }
 
+// Each turn looks at everything that's held, so a large machine is treated as a smaller one.
+fn places_to_track(jobs: Numbered, effort_each: Size) -> Size {
+  // A wide job would push out all that the jobs just before it needed, and hide which are like it.
+  widest = jobs.needs.map(things => things.size).max() else 0
+  wanted = jobs_with_room * widest
+
+  // Looking at them all mustn't take more than a turn's effort.
+  affordable = min(wanted, effort_each)
+  places = max(affordable, fewest_places)
+  min(places, jobs.capacity)
+}
+
 fn Draft.new(jobs: Numbered, conditions: Conditions) -> Draft {
   proved require conditions.earlier.size == jobs.needs.size
   claim result.is_for(jobs)
@@ -77,7 +93,8 @@ fn Draft.new(jobs: Numbered, conditions: Conditions) -> Draft {
   job_count = jobs.needs.size
   thing_count = jobs.is_loaded.size
   var first_with = Map<List<Size>, Size>(), kind_of = List<Size>()
-  var waits = List.filled(job_count, 2), uses_left = List.filled(thing_count, 0)
+  var waits = List.filled(job_count, waits_for_deadline_and_stage)
+  var uses_left = List.filled(thing_count, 0)
   for job, things in jobs.needs {
     kind_of.push(first_with.get_or_insert(things, job))
     for first in conditions.earlier[job] { add_to(edit waits[first], 1) }
@@ -132,7 +149,11 @@ fn Draft.choose(edit self, jobs: Numbered, last_job: Size?, turn: Size, effort: 
   var effort_left: Int = effort
   for looked_at, thing in @held {
     edit kinds = @ready_kinds_with[thing]
-    stop_at = effort_left - effort_left / (@held.size - looked_at)
+
+    // The things that are still to come share the effort equally, or one that many jobs need would
+    // use it all up. Whatever this one leaves of its share goes to the rest.
+    share = effort_left / (@held.size - looked_at)
+    stop_at = effort_left - share
     var at = kinds.size
     while at > 0 and effort_left >= stop_at {
       at -= 1
@@ -194,9 +215,6 @@ fn Draft.hold(edit self, jobs: Numbered, job: Size, places: Size) {
   for thing in held { @is_held[thing] = true }
   @held = held
 }
-
-// This has a name so that `schedule`'s claim not to panic can leave out just its overflow.
-pub fn add_to(edit count: Int, change: Int) { count += change }
 
 // The rest is only for the proofs.
 

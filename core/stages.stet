@@ -4,7 +4,7 @@
 
 import ../lemmas/ranges { are_all_below }
 import ./conditions { Conditions }
-import ./draft { add_to }
+import ./counts { add_to }
 import ./groups { Groups }
 import ./numbered { Numbered }
 
