@@ -20,7 +20,6 @@ import ./numbered { Numbered }
 import ./polish
 import ./search
 import ./stages
-import ./stretch { Stretch }
 import ./work { Work }
 
 pub fn choose<Thing: Key + Copy + Owned>(
@@ -55,8 +54,7 @@ pub fn choose<Thing: Key + Copy + Owned>(
   held = Set.of(work.start.filter_map(thing => thing))
   jobs = Numbered.new(work.needs, work.capacity, thing => held.has(thing))
   if job_count <= search.most_to_try_all {
-    var whole = Stretch.new(jobs, conditions, List.filled_by(job_count, job => [Size(job)]), 0)
-    consider(edit best, search.best_of_all(edit whole), work, conditions)
+    consider(edit best, search.best_of_all(jobs, conditions), work, conditions)
     return best
   }
 
@@ -71,10 +69,8 @@ pub fn choose<Thing: Key + Copy + Owned>(
   consider(edit best, polish.order(jobs, conditions, best.order), work, conditions)
 
   // This comes last, so that no single move improves the order that's returned.
-  if job_count <= stretch.longest {
-    var whole = Stretch.new(jobs, conditions, best.order.map(job => [job]), 0)
-    settled = search.settle(edit whole).map(order => order.map(at => best.order[at]))
-    consider(edit best, settled, work, conditions)
+  if job_count <= search.most_to_settle {
+    consider(edit best, search.settle(jobs, conditions, best.order), work, conditions)
   }
 
   best

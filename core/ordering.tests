@@ -3,6 +3,7 @@
 import random
 import ../tests/drawing { Day, add_conditions }
 import ../tests/order_checks { check_no_move_saves }
+import ./stretch { Stretch }
 
 test "a draft keeps every condition, however little effort it's given, and so does its polish" {
   var rng = random.new(1)
@@ -33,7 +34,7 @@ test "a draft keeps every condition, however little effort it's given, and so do
 test "a stretch counts the planner's loads" {
   var rng = random.new(2)
   for _ in 0..3_000 {
-    count = rng.below(stretch.longest + 1)
+    count = rng.below(stretch.most_batches + 1)
     capacity = rng.below(20)
     things = 1 + rng.below(40)
     most_needs = rng.below(capacity + 1)
@@ -41,9 +42,8 @@ test "a stretch counts the planner's loads" {
       List.filled_by(count, _ => List.filled_by(rng.below(most_needs + 1), _ => rng.below(things)))
     loaded = List.filled_by(rng.below(capacity + 1), _ => some(rng.below(things)))
     jobs = Numbered.new(needs, capacity, thing => loaded.has(thing))
-    batches = List.filled_by(count, job => [Size(job)].list())
-    var whole = Stretch.new(jobs, Conditions.new(count, [], []), batches, 0)
-    var order = whole.as_given()
+    var order = List.filled_by(count, job => Size(job))
+    var whole = Stretch.whole_day(jobs, Conditions.new(count, [], []), order)
     for _ in 0..2 {
       rng.shuffle(edit order)
       expect whole.loads(order)
@@ -62,9 +62,8 @@ test "settling a poor order leaves no move that saves a load" {
     add_conditions(edit day, edit rng, :tight)
     conditions = Conditions.new(count, day.befores, day.rushes)
     jobs = Numbered.new(day.jobs, day.capacity, _ => false)
-    start = conditions.some_order
-    var whole = Stretch.new(jobs, conditions, start.map(job => [job]), 0)
-    settled = (search.settle(edit whole) else panic("the start is allowed")).map(at => start[at])
+    settled =
+      search.settle(jobs, conditions, conditions.some_order) else panic("the start is allowed")
     expect conditions.allow(settled) and day.is_kept_by(settled)
     check_no_move_saves(day, settled)
   }

@@ -3,7 +3,7 @@
 import ./conditions { Conditions }
 import ./numbered { Numbered }
 import ./search
-import ./stretch { Stretch, is_batch, could_be_order, longest }
+import ./stretch { Stretch, is_batch, could_be_order, most_batches }
 
 // This many batches at each end of a stretch stay put, and stand for the rest of the day.
 const margin = 10
@@ -27,13 +27,13 @@ pub fn order(
     and could_be_order(start, jobs.needs.size)
 
   var batches = in_batches(jobs, start), done = List<Size>()
-  stretch_count = 1 + max(batches.size - longest, 0).ceil_div(stride)
+  stretch_count = 1 + max(batches.size - most_batches, 0).ceil_div(stride)
   effort_each = min(effort_on_a_stretch, effort / stretch_count)
   for number in 0..stretch_count {
     invariant every batch in batches { is_batch(batch, jobs.needs.size) }
 
     from = number * stride
-    to = min(from + longest, batches.size)
+    to = min(from + most_batches, batches.size)
     given = copy batches[from..to]
     var part = Stretch.new(jobs, conditions, given, done.size)
     lead = if from == 0 { 0 } else { margin }

@@ -1,21 +1,29 @@
-// Ways to look for a better order of a stretch.
+// Ways to look for a better order: two for the whole of a short day, and one for a stretch of any.
 
 import random
+import ./conditions { Conditions }
+import ./numbered { Numbered }
 import ./stretch { Stretch, could_be_order }
 
-// This many jobs have this many orders.
+// README.md promises that with up to 8 jobs no order is better, and that with up to 60 no move of a
+// single job is. Both searches put the whole day in one stretch, so neither limit can be more than
+// `stretch.most_batches`.
 pub const most_to_try_all = 8
-const most_orders = 40_320
+pub const most_to_settle = 60
+
+const most_orders = 40_320  // 8 jobs have this many.
 
 // Returns the order with the fewest loads. Among equals it has the lowest first job, then the
 // lowest second job, and so on.
-pub fn best_of_all(edit stretch: Stretch) -> List<Size>? {
-  proved require stretch.size() <= most_to_try_all
+pub fn best_of_all(jobs: Numbered, conditions: Conditions) -> List<Size>? {
+  proved require conditions.earlier.size == jobs.needs.size and jobs.needs.size <= most_to_try_all
 
-  var order = stretch.as_given()
+  // As listed, each job's position in the stretch is its own number.
+  var order = List.filled_by(jobs.needs.size, job => Size(job))
+  var day = Stretch.whole_day(jobs, conditions, order)
   var best: List<Size>? = none, fewest = Int.max_value()
   for _ in 0..most_orders {
-    if stretch.loads(order) is some(loads) and loads < fewest { (best, fewest) = (order, loads) }
+    if day.loads(order) is some(loads) and loads < fewest { (best, fewest) = (order, loads) }
     if not advance(edit order) { break }
   }
 
@@ -38,26 +46,28 @@ fn advance(edit order: [Size]) -> Bool {
   false
 }
 
-// Moves one job at a time for as long as that saves a load. It returns none if the stretch as given
-// breaks a condition.
-pub fn settle(edit stretch: Stretch) -> List<Size>? {
-  claim if result is some(order) { could_be_order(order, old stretch.size()) }
+// Moves one job at a time for as long as that saves a load. It only gives up if `start` breaks a
+// condition.
+pub fn settle(jobs: Numbered, conditions: Conditions, start: [Size]) -> List<Size>? {
+  proved require conditions.earlier.size == jobs.needs.size and jobs.needs.size <= most_to_settle
+  proved require could_be_order(start, jobs.needs.size)
 
-  var order = stretch.as_given(), fewest = try stretch.loads(order), trial = copy order
+  var day = Stretch.whole_day(jobs, conditions, start)
+  var order = day.as_given(), fewest = try day.loads(order), trial = copy order
   loop {
     before_pass = fewest
     for from in 0..order.size {
       for to in 0..order.size {
         trial.copy_from(order)
         trial.insert(to, trial.remove(from))
-        if stretch.loads(trial) is some(loads) and loads < fewest {
+        if day.loads(trial) is some(loads) and loads < fewest {
           order.copy_from(trial)
           fewest = loads
         }
       }
     }
 
-    if fewest == before_pass { return order }
+    if fewest == before_pass { return order.map(at => start[at]) }
   }
 }
 

@@ -7,7 +7,7 @@ import ./conditions { Conditions }
 import ./numbered { Numbered }
 
 // A set of a stretch's batches, or of its times, has to fit in the bits of a u64.
-pub const longest = 60
+pub const most_batches = 60
 
 // A time is 0 for never, 1 for the start, and 2 or more for a batch.
 type Time = u8 where it < 64
@@ -23,7 +23,7 @@ pub type Stretch {
   at_start: List<Time>,
   last_used: List<Time>,
 }
-  claim @limits.size == @batches.needs.size and @limits.size <= longest
+  claim @limits.size == @batches.needs.size and @limits.size <= most_batches
   claim @at_start.size == @batches.is_loaded.size and @last_used.size == @at_start.size
 
 // The first batch starts at `first_turn` of the day. Unless that's 0, nothing is taken to be
@@ -34,7 +34,7 @@ pub fn Stretch.new(
   batches: [List<Size>],
   first_turn: Size,
 ) -> Stretch {
-  proved require batches.size <= longest and conditions.earlier.size == jobs.needs.size
+  proved require batches.size <= most_batches and conditions.earlier.size == jobs.needs.size
   proved require every batch in batches { is_batch(batch, jobs.needs.size) }
   claim result.size() == batches.size
 
@@ -62,6 +62,15 @@ pub fn Stretch.new(
   numbered = Numbered.new(needs, jobs.capacity, thing => first_turn == 0 and jobs.is_loaded[thing])
   at_start = numbered.is_loaded.map(is_loaded => Time(Int(is_loaded)))
   Stretch { batches: numbered, limits, at_start, last_used: at_start }
+}
+
+// The whole day in this order, with each job as a batch of its own.
+pub fn Stretch.whole_day(jobs: Numbered, conditions: Conditions, order: [Size]) -> Stretch {
+  proved require order.size <= most_batches and conditions.earlier.size == jobs.needs.size
+  proved require could_be_order(order, jobs.needs.size)
+  claim result.size() == order.size
+
+  Stretch.new(jobs, conditions, order.map(job => [job]), first_turn: 0)
 }
 
 // Returns the order that the batches were given in.
