@@ -220,9 +220,8 @@ pub fn schedule<Job, Thing: Key + Copy + Owned>(
   claim terminates
 
   checked = Work.new(jobs.map(needs), capacity, loaded)
-  var chosen = ordering.choose(checked, Conditions.new(jobs.size, befores, rushes))
-  if not favorites.is_empty() { ordering.replan(edit chosen, checked, favorites) }
-  chosen
+  choice = ordering.choose(checked, Conditions.new(jobs.size, befores, rushes))
+  choice.into_schedule(checked, favorites)
 }
 
 pub fn Plan.load_count<Thing: Key>(self) -> Int {

@@ -47,7 +47,7 @@ test "a stretch counts the planner's loads" {
     for _ in 0..2 {
       rng.shuffle(edit order)
       expect whole.loads(order)
-        == plan_of(Work.new(needs, capacity, loaded).reordered(order)).load_count()
+        == plan_of(Work.new(needs, capacity, loaded).reordered(order), []).load_count()
     }
   }
 }

@@ -1,13 +1,14 @@
 // Why families that can run one after another are found to, and why that loads nothing twice.
 
 import ../core/conditions { Conditions }
-import ../core/walk { goes_round, is_ahead }
+import ../core/walk { goes_round, is_ahead, keeps_befores }
 import ../core/work { Work }
 import ../rules/families { are_family, each_fits, names_families, things_of }
 import ../rules/loads { Rival, is_enough, is_rival, rival_loads }
 import ../rules/needs { all_things }
 import ./counting { count_within }
 import ./ranges { are_all_below }
+import ./tables { is_allowed }
 
 // Whether no job has a lower number than one that has to run before it.
 pub spec fn agrees_with_befores(numbers: [Size], earlier: [List<Size>]) -> Bool {
@@ -17,15 +18,22 @@ pub spec fn agrees_with_befores(numbers: [Size], earlier: [List<Size>]) -> Bool 
 }
 
 // Whether there's no rush, and the families each fit and can run from the lowest number up.
-pub spec fn is_neat<Thing: Key>(
-  numbers: [Size],
-  work: Work<Thing>,
-  conditions: Conditions,
-) -> Bool {
+spec fn is_neat<Thing: Key>(numbers: [Size], work: Work<Thing>, conditions: Conditions) -> Bool {
   names_families(numbers, work.needs)
     and each_fits(numbers, work.needs, work.capacity)
     and agrees_with_befores(numbers, conditions.earlier)
     and every within in conditions.deadline { within == work.needs.size }
+}
+
+// Whether, if the families are neat, this is at most a load for each different thing.
+pub spec fn keeps_the_rule_for_families<Thing: Key>(
+  loads: Int,
+  work: Work<Thing>,
+  conditions: Conditions,
+) -> Bool {
+  every numbers: List<Size> {
+    if is_neat(numbers, work, conditions) { loads <= all_things(work.needs).size() }
+  }
 }
 
 // Whether an order runs the jobs that have each number in one go.
@@ -98,8 +106,39 @@ proof fn rises_along(circle: [Size], at: Size, numbers: [Size], earlier: [List<S
   if at > 0 { rises_along(circle, at - 1, numbers, earlier) }
 }
 
+// An order that runs neat families one after another is allowed, and needs no more loads than there
+// are different things.
+pub proof fn make_a_good_order<Thing: Key + Copy + Owned>(
+  work: Work<Thing>,
+  conditions: Conditions,
+  order: [Size],
+) {
+  require conditions.earlier.size == work.needs.size
+  require every numbers: List<Size> {
+    if is_neat(numbers, work, conditions) {
+      order.size == work.needs.size
+        and keeps_befores(order, conditions.earlier)
+        and keeps_together(order, numbers)
+    }
+  }
+
+  claim every numbers: List<Size> {
+    if is_neat(numbers, work, conditions) {
+      is_allowed(order, conditions.earlier, conditions.deadline)
+        and is_enough(
+          all_things(work.needs).size(),
+          order.map(job => work.needs[job]),
+          work.capacity,
+          work.start,
+        )
+    }
+  } by {
+    load_nothing_twice(work, order, numbers)
+  }
+}
+
 // One way to run such an order is to hold all of a family's things while it runs.
-pub proof fn load_nothing_twice<Thing: Key + Copy + Owned>(
+proof fn load_nothing_twice<Thing: Key + Copy + Owned>(
   work: Work<Thing>,
   order: [Size],
   numbers: [Size],
