@@ -32,6 +32,10 @@ type Machine<Thing: Key> {
   claim every place in 0..@full_below { @layout[place] is not none }
   claim every thing, place in @place_of { held_in(@layout, place) == thing }
 
+// How one run through the day treats the favorites. They outlast every other thing that the job
+// doesn't need, or with `ties_only`, just the things that are needed at least as far ahead.
+type Policy<Thing: Key> { favorites: Set<Thing>, ties_only: Bool }
+
 // One way through the day, and how many different favorites it leaves on.
 type Run<Thing: Key> { steps: List<Step<Thing>>, favorites_left: Int }
 
@@ -46,14 +50,14 @@ pub fn run<Thing: Key + Copy + Owned>(work: Work<Thing>, favorites: [Thing]) -> 
   claim never panics
   claim terminates
 
-  named = Set.of(favorites)
-  favoring = run_once(work, named, ties_only: false)
-  if named.is_empty() { return favoring.steps }
-  cheapest = run_once(work, named, ties_only: true)
-  is_as_good = count_loads(favoring.steps) <= count_loads(cheapest.steps)
-    and favoring.favorites_left >= cheapest.favorites_left
+  policy = Policy { favorites: Set.of(favorites), ties_only: false }
+  favorites_first = run_once(work, policy)
+  if policy.favorites.is_empty() { return favorites_first.steps }
+  ties_only = run_once(work, Policy { ..policy, ties_only: true })
+  is_as_good = count_loads(favorites_first.steps) <= count_loads(ties_only.steps)
+    and favorites_first.favorites_left >= ties_only.favorites_left
 
-  if is_as_good { favoring.steps } else { cheapest.steps }
+  if is_as_good { favorites_first.steps } else { ties_only.steps }
 }
 
 // Unlike `load_count`, this can't overflow, so planning is still proved not to panic.
@@ -63,44 +67,41 @@ fn count_loads<Thing: Key>(steps: [Step<Thing>]) -> i128 {
   steps.sum(step => i128(step.changes.size))
 }
 
-fn run_once<Thing: Key + Copy + Owned>(
-  work: Work<Thing>,
-  favorites: Set<Thing>,
-  ties_only: Bool,
-) -> Run<Thing> {
-  spec furthest_goes_first = ties_only or favorites.is_empty()
-
+fn run_once<Thing: Key + Copy + Owned>(work: Work<Thing>, policy: Policy<Thing>) -> Run<Thing> {
   claim serves_each_job(work.start, result.steps, work.needs)
   claim can_be_made(work.start, changes_in(result.steps), work.capacity)
-  claim if furthest_goes_first {
+  claim if policy.puts_furthest_first() {
     is_fewest(loads_in(result.steps), work.needs, work.capacity, work.start)
   }
 
-  claim if furthest_goes_first {
-    leaves_the_most(work.start, result.steps, work.needs, work.capacity, favorites)
+  claim if policy.puts_furthest_first() {
+    leaves_the_most(work.start, result.steps, work.needs, work.capacity, policy.favorites)
   }
 
   claim is_sparing_all_day(
-    work.start, result.steps, work.needs, work.capacity, favorites, ties_only,
+    work.start, result.steps, work.needs, work.capacity, policy.favorites, policy.ties_only,
   )
-  claim result.favorites_left == favorites_left(work.start, result.steps, work.capacity, favorites)
+  claim result.favorites_left
+    == favorites_left(work.start, result.steps, work.capacity, policy.favorites)
   claim never panics
   claim terminates
 
   ahead = Lookahead.new(work.needs)
-  var machine = Machine.new(work, favorites, ahead.first), steps = List<Step<Thing>>()
-  proof fewest.at_start(work, favorites, machine.place_of)
+  var machine = Machine.new(work, policy, ahead.first), steps = List<Step<Thing>>()
+  proof fewest.at_start(work, policy.favorites, machine.place_of)
   for job, things in work.needs {
     // The machine shows where the steps so far lead, and those keep each of the claims above.
-    invariant machine.is_at(work, favorites, job)
+    invariant machine.is_at(work, policy, job)
       and machine.is_reached_by(work.start, changes_in(steps))
     invariant serves_each_job(work.start, steps, work.needs[..job])
-    invariant if furthest_goes_first {
-      is_unbeaten(work, favorites, job, machine.place_of, loads_in(steps))
+    invariant if policy.puts_furthest_first() {
+      is_unbeaten(work, policy.favorites, job, machine.place_of, loads_in(steps))
     }
 
     // Whether or not that makes the fewest loads, each step gave up what was first to go.
-    invariant is_sparing_all_day(work.start, steps, work.needs, work.capacity, favorites, ties_only)
+    invariant is_sparing_all_day(
+      work.start, steps, work.needs, work.capacity, policy.favorites, policy.ties_only,
+    )
 
     var changes = List<Change<Thing>>(), places = List<Size>()
     places.reserve(things.size)
@@ -108,12 +109,12 @@ fn run_once<Thing: Key + Copy + Owned>(
       spec loads = loads_in(steps) + changes.size
 
       // The same holds partway through a job, and the needs that it has loaded stay loaded.
-      invariant machine.is_at(work, favorites, job)
+      invariant machine.is_at(work, policy, job)
       invariant machine.is_reached_by(work.start, changes_in(steps) + changes)
       invariant places.size == at
       invariant every i in 0..at { machine.place_of.get(things[i]) == places[i] }
-      invariant if furthest_goes_first {
-        is_unbeaten(work, favorites, job, machine.place_of, loads)
+      invariant if policy.puts_furthest_first() {
+        is_unbeaten(work, policy.favorites, job, machine.place_of, loads)
       }
 
       // Each of this job's changes so far gave up what was first to go.
@@ -124,8 +125,8 @@ fn run_once<Thing: Key + Copy + Owned>(
         work.needs,
         job,
         work.capacity,
-        favorites,
-        ties_only,
+        policy.favorites,
+        policy.ties_only,
       )
 
       if machine.place_of.get(thing) is some(place) {
@@ -135,9 +136,9 @@ fn run_once<Thing: Key + Copy + Owned>(
 
       spec before = machine.place_of
       spec layout = machine.layout
-      change = machine.load(work, favorites, ties_only, job, thing)
-      proof if furthest_goes_first {
-        fewest.after_swap(work, favorites, job, before, loads, machine.place_of, change)
+      change = machine.load(work, policy, job, thing)
+      proof if policy.puts_furthest_first() {
+        fewest.after_swap(work, policy.favorites, job, before, loads, machine.place_of, change)
       }
 
       proof replaying.stays_sparing(
@@ -149,45 +150,51 @@ fn run_once<Thing: Key + Copy + Owned>(
         work.needs,
         job,
         work.capacity,
-        favorites,
-        ties_only,
+        policy.favorites,
+        policy.ties_only,
       )
       places.push(change.place)
       changes.push(change)
     }
 
-    proof if furthest_goes_first {
-      fewest.after_job(work, favorites, job, machine.place_of, loads_in(steps) + changes.size)
+    proof if policy.puts_furthest_first() {
+      fewest.after_job(
+        work,
+        policy.favorites,
+        job,
+        machine.place_of,
+        loads_in(steps) + changes.size,
+      )
     }
 
-    machine.finish(work, favorites, job, places, ahead.next[job])
+    machine.finish(work, policy, job, places, ahead.next[job])
     steps.push(Step { changes, places })
   }
 
   proof count_same(
-    favorites.keys(),
+    policy.favorites.keys(),
     thing => machine.place_of.has(thing),
     thing => is_on(work.start, changes_in(steps), work.capacity, thing),
   )
-  proof if furthest_goes_first {
-    rivals.leave_no_more(work.start, steps, work.needs, work.capacity, favorites)
+  proof if policy.puts_furthest_first() {
+    rivals.leave_no_more(work.start, steps, work.needs, work.capacity, policy.favorites)
   }
 
-  Run { steps, favorites_left: favorites.keys().count(thing => machine.place_of.has(thing)) }
+  Run { steps, favorites_left: policy.favorites.keys().count(thing => machine.place_of.has(thing)) }
 }
 
 // If several places start with the same thing, jobs use the first. The rest are never needed, and
 // aren't favorites.
 fn Machine.new<Thing: Key + Copy + Owned>(
   work: Work<Thing>,
-  favorites: Set<Thing>,
+  policy: Policy<Thing>,
   first_need: Map<Thing, Size>,
 ) -> Machine<Thing> {
   proved require every thing: Thing {
     (first_need.get(thing) else work.needs.size) == next_need(work.needs, 0, thing)
   }
 
-  claim result.layout == work.start and result.is_at(work, favorites, 0)
+  claim result.layout == work.start and result.is_at(work, policy, 0)
   claim every thing: Thing { result.place_of.has(thing) == work.start.has(thing) }
 
   never_again = Size(work.needs.size)
@@ -199,7 +206,7 @@ fn Machine.new<Thing: Key + Copy + Owned>(
     if held is some(thing) and not place_of.has(thing) {
       place_of[thing] = place
       due[place] = first_need.get(thing) else never_again
-      is_favorite[place] = favorites.has(thing)
+      is_favorite[place] = policy.favorites.has(thing)
     }
   }
 
@@ -211,20 +218,28 @@ fn Machine.new<Thing: Key + Copy + Owned>(
 fn Machine.load<Thing: Key + Copy + Owned>(
   edit self,
   work: Work<Thing>,
-  favorites: Set<Thing>,
-  ties_only: Bool,
+  policy: Policy<Thing>,
   job: Size,
   thing: Thing,
 ) -> Change<Thing> {
-  proved require job < work.needs.size and @is_at(work, favorites, job)
+  proved require job < work.needs.size and @is_at(work, policy, job)
   proved require work.needs[job].has(thing) and not @place_of.has(thing)
-  claim @is_at(work, favorites, job)
-  claim if ties_only or favorites.is_empty() {
-    is_best_swap(work, favorites, job, old @place_of, @place_of, result)
+  claim @is_at(work, policy, job)
+  claim if policy.puts_furthest_first() {
+    is_best_swap(work, policy.favorites, job, old @place_of, @place_of, result)
   }
 
   claim result.place < @capacity and result.remove == held_in(old @layout, result.place)
-  claim is_sparing(old @layout, [], result, work.needs, job, work.capacity, favorites, ties_only)
+  claim is_sparing(
+    old @layout,
+    [],
+    result,
+    work.needs,
+    job,
+    work.capacity,
+    policy.favorites,
+    policy.ties_only,
+  )
   claim result.load == thing and @place_of.get(thing) == result.place
   claim every other: Size {
     other == result.place or held_in(@layout, other) == held_in(old @layout, other)
@@ -234,26 +249,22 @@ fn Machine.load<Thing: Key + Copy + Owned>(
     if (old @place_of).get(other) is some(place) { @place_of.get(other) == place }
   }
 
-  proof swaps.keeps_the_jobs_needs(work, favorites, job, @place_of, thing)
+  proof swaps.keeps_the_jobs_needs(work, policy.favorites, job, @place_of, thing)
 
   // The job fits and needs something, so there's at least one place.
   proof counting.subset_is_no_larger([thing], SpecSet.of(work.needs[job]).keys())
-  place = @choose_place(job, ties_only)
+  place = @choose_place(policy, job)
   proof if held_in(@layout, place) is some(held) and @place_of.get(held) == place {
-    if ties_only or favorites.is_empty() or work.needs[job].has(held) {
-      furthest_can_go(self, work, favorites, job, held)
+    if policy.puts_furthest_first() or work.needs[job].has(held) {
+      furthest_can_go(self, work, policy, job, held)
     }
   }
 
   proof if held_in(@layout, place) is some(held) {
-    choice_is_sparing(self, work, favorites, ties_only, job, Change {
-      place,
-      remove: held,
-      load: thing,
-    })
+    choice_is_sparing(self, work, policy, job, Change { place, remove: held, load: thing })
   }
 
-  is_favorite = favorites.has(thing)
+  is_favorite = policy.favorites.has(thing)
   if place == @layout.size {
     @layout.push(none)
     @ranking.push(job, is_favorite)
@@ -270,40 +281,50 @@ fn Machine.load<Thing: Key + Copy + Owned>(
   Change { place, remove, load: thing }
 }
 
-// Returns the lowest empty place, or else the one whose thing is needed furthest ahead among the
-// favorites or among the others. That's never one of the current job's needs, since those are due
-// sooner than anything else.
-fn Machine.choose_place(edit self, job: Size, ties_only: Bool) -> Size {
+// Returns the lowest empty place if there is one. Otherwise it takes the favorite that's needed
+// furthest ahead, and the other thing that is, and the policy says which of the two goes. That's
+// never one of the current job's needs, since those are due sooner than anything else.
+fn Machine.choose_place(edit self, policy: Policy<Thing>, job: Size) -> Size {
   proved require @capacity > 0
   claim @capacity == old @capacity and @ranking.due == old @ranking.due
   claim @ranking.is_favorite == old @ranking.is_favorite
   claim identical(@layout, old @layout) and identical(@place_of, old @place_of)
   claim result < @capacity and result <= @layout.size
-  claim held_in(@layout, result) is none or @is_first_to_go(result, job, ties_only)
+  claim held_in(@layout, result) is none or @is_first_to_go(result, policy, job)
 
   while @full_below < @layout.size and @layout[@full_below] is not none { @full_below += 1 }
   if @full_below < @capacity { return @full_below }
-  other = @ranking.furthest(is_favorite: false)
-  favorite = @ranking.furthest(is_favorite: true) else return other else panic("there's a place")
-  place = other else return favorite
-  due = @ranking.due[place]
-  spares_the_favorite = if ties_only { due >= @ranking.due[favorite] } else { due > job }
-  if spares_the_favorite { place } else { favorite }
+
+  match (@ranking.furthest(is_favorite: true), @ranking.furthest(is_favorite: false)) {
+    (some(favorite), some(other)) => {
+      favorite_goes = policy.gives_up_favorite(@ranking.due[favorite], @ranking.due[other], job)
+      if favorite_goes { favorite } else { other }
+    }
+    (some(place), none) | (none, some(place)) => place
+    (none, none) => panic("there's a place")
+  }
+}
+
+// Whether a favorite goes in place of another thing, given the next job that needs each. When
+// favorites come first, it only does if the current job needs the other thing. When they only win
+// ties, it does whenever it's needed further ahead.
+fn Policy.gives_up_favorite(self, favorite_due: Size, other_due: Size, job: Size) -> Bool {
+  if @ties_only { favorite_due > other_due } else { other_due <= job }
 }
 
 // Ranks the places of a job's needs by when they're needed next.
 fn Machine.finish(
   edit self,
   work: Work<Thing>,
-  favorites: Set<Thing>,
+  policy: Policy<Thing>,
   job: Size,
   places: [Size],
   next: [Size],
 ) {
-  proved require are_next_needs(work.needs, job, next) and @is_at(work, favorites, job)
+  proved require are_next_needs(work.needs, job, next) and @is_at(work, policy, job)
   proved require places.size == next.size
   proved require every i, thing in work.needs[job] { @place_of.get(thing) == places[i] }
-  claim @is_at(work, favorites, job + 1)
+  claim @is_at(work, policy, job + 1)
   claim identical(@layout, old @layout) and identical(@place_of, old @place_of)
 
   for at, place in places {
@@ -319,21 +340,25 @@ fn Machine.finish(
 
 // The rest is only for the proofs.
 
+// Whether what's needed furthest ahead always goes first, which is what makes the fewest loads.
+spec fn Policy.puts_furthest_first(self) -> Bool { @ties_only or @favorites.is_empty() }
+
 // Whether the layout is what these changes lead to, and they can all be made.
 spec fn Machine.is_reached_by(self, start: [Thing?], changes: [Change<Thing>]) -> Bool {
   can_be_made(start, changes, @capacity) and is_layout_after(@layout, start, changes)
 }
 
-spec fn Machine.is_at(self, work: Work<Thing>, favorites: Set<Thing>, job: Size) -> Bool {
+spec fn Machine.is_at(self, work: Work<Thing>, policy: Policy<Thing>, job: Size) -> Bool {
   @capacity == work.capacity
     and is_ranked(@layout, @place_of, @ranking.due, work.needs, job)
-    and is_marked(@layout, @place_of, @ranking.is_favorite, favorites)
+    and is_marked(@layout, @place_of, @ranking.is_favorite, policy.favorites)
     and every held in @layout {
       // A spare only outlasts the first copy if its thing is never needed again, and is no
       // favorite.
       if held is some(thing) {
         @place_of.has(thing)
-          or (next_need(work.needs, job, thing) == work.needs.size and not favorites.has(thing))
+          or (next_need(work.needs, job, thing) == work.needs.size
+            and not policy.favorites.has(thing))
       }
     }
 }
@@ -368,16 +393,16 @@ spec fn is_marked<Thing: Key>(
   }
 }
 
-spec fn Machine.is_first_to_go(self, place: Size, job: Size, ties_only: Bool) -> Bool {
+spec fn Machine.is_first_to_go(self, place: Size, policy: Policy<Thing>, job: Size) -> Bool {
   if place >= @capacity or @full_below < @capacity { return false }
   chosen = @ranking.due[place]
   every other, due in @ranking.due {
     if @ranking.is_favorite[other] == @ranking.is_favorite[place] {
       due <= chosen
     } else if @ranking.is_favorite[other] {
-      if ties_only { due <= chosen } else { job < chosen }
+      if policy.ties_only { due <= chosen } else { job < chosen }
     } else {
-      if ties_only { due < chosen } else { due <= job }
+      if policy.ties_only { due < chosen } else { due <= job }
     }
   }
 }
@@ -393,19 +418,19 @@ spec fn Machine.is_full_and_furthest(self, place: Size) -> Bool {
 proof fn furthest_can_go<Thing: Key + Copy>(
   machine: Machine<Thing>,
   work: Work<Thing>,
-  favorites: Set<Thing>,
+  policy: Policy<Thing>,
   job: Size,
   thing: Thing,
 ) {
-  require machine.is_at(work, favorites, job)
+  require machine.is_at(work, policy, job)
   require machine.place_of.get(thing) is some(place) and machine.is_full_and_furthest(place)
-  require not favorites.has(thing) or every place, due in machine.ranking.due {
+  require not policy.favorites.has(thing) or every place, due in machine.ranking.due {
     machine.ranking.is_favorite[place] or due < work.needs.size
   }
 
-  claim can_go(work, favorites, job, machine.place_of, thing)
+  claim can_go(work, policy.favorites, job, machine.place_of, thing)
 
-  if next_want(work, favorites, job, thing) <= work.needs.size {
+  if next_want(work, policy.favorites, job, thing) <= work.needs.size {
     pigeonhole(machine.layout, held => held else thing, machine.place_of.keys())
   }
 }
@@ -414,18 +439,26 @@ proof fn furthest_can_go<Thing: Key + Copy>(
 proof fn choice_is_sparing<Thing: Key + Copy>(
   machine: Machine<Thing>,
   work: Work<Thing>,
-  favorites: Set<Thing>,
-  ties_only: Bool,
+  policy: Policy<Thing>,
   job: Size,
   change: Change<Thing>,
 ) {
-  require machine.is_at(work, favorites, job), machine.is_first_to_go(change.place, job, ties_only)
+  require machine.is_at(work, policy, job), machine.is_first_to_go(change.place, policy, job)
   require job < work.needs.size,
     work.needs[job].has(change.load),
     not machine.place_of.has(change.load)
   require every thing in work.needs[job] { machine.place_of.get(thing) != change.place }
   require change.remove == held_in(machine.layout, change.place)
-  claim is_sparing(machine.layout, [], change, work.needs, job, work.capacity, favorites, ties_only)
+  claim is_sparing(
+    machine.layout,
+    [],
+    change,
+    work.needs,
+    job,
+    work.capacity,
+    policy.favorites,
+    policy.ties_only,
+  )
 
   if change.remove is some(removed) and machine.place_of.get(removed) is some(first) {
     prove held_after(machine.layout, [], first) == removed
