@@ -78,9 +78,7 @@ fn run_once<Thing: Key + Copy + Owned>(work: Work<Thing>, policy: Policy<Thing>)
     leaves_the_most(work.start, result.steps, work.needs, work.capacity, policy.favorites)
   }
 
-  claim is_sparing_all_day(
-    work.start, result.steps, work.needs, work.capacity, policy.favorites, policy.ties_only,
-  )
+  claim policy.is_kept_by(work, result.steps)
   claim result.favorites_left
     == favorites_left(work.start, result.steps, work.capacity, policy.favorites)
   claim never panics
@@ -89,97 +87,22 @@ fn run_once<Thing: Key + Copy + Owned>(work: Work<Thing>, policy: Policy<Thing>)
   ahead = Lookahead.new(work.needs)
   var machine = Machine.new(work, policy, ahead.first), steps = List<Step<Thing>>()
   proof fewest.at_start(work, policy.favorites, machine.place_of)
-  for job, things in work.needs {
-    // The machine shows where the steps so far lead, and those keep each of the claims above.
-    invariant machine.is_at(work, policy, job)
-      and machine.is_reached_by(work.start, changes_in(steps))
+  for job in 0..work.needs.size {
+    invariant steps.size == job and machine.is_on_course(work, policy, steps, [])
     invariant serves_each_job(work.start, steps, work.needs[..job])
-    invariant if policy.puts_furthest_first() {
-      is_unbeaten(work, policy.favorites, job, machine.place_of, loads_in(steps))
-    }
+    invariant policy.is_kept_by(work, steps)
 
-    // Whether or not that makes the fewest loads, each step gave up what was first to go.
-    invariant is_sparing_all_day(
-      work.start, steps, work.needs, work.capacity, policy.favorites, policy.ties_only,
-    )
-
-    var changes = List<Change<Thing>>(), places = List<Size>()
-    places.reserve(things.size)
-    for at, thing in things {
-      spec loads = loads_in(steps) + changes.size
-
-      // The same holds partway through a job, and the needs that it has loaded stay loaded.
-      invariant machine.is_at(work, policy, job)
-      invariant machine.is_reached_by(work.start, changes_in(steps) + changes)
-      invariant places.size == at
-      invariant every i in 0..at { machine.place_of.get(things[i]) == places[i] }
-      invariant if policy.puts_furthest_first() {
-        is_unbeaten(work, policy.favorites, job, machine.place_of, loads)
-      }
-
-      // Each of this job's changes so far gave up what was first to go.
-      invariant are_sparing(
-        work.start,
-        changes_in(steps),
-        changes,
-        work.needs,
-        job,
-        work.capacity,
-        policy.favorites,
-        policy.ties_only,
-      )
-
-      if machine.place_of.get(thing) is some(place) {
-        places.push(place)
-        continue
-      }
-
-      spec before = machine.place_of
-      spec layout = machine.layout
-      change = machine.load(work, policy, job, thing)
-      proof if policy.puts_furthest_first() {
-        fewest.after_swap(work, policy.favorites, job, before, loads, machine.place_of, change)
-      }
-
-      proof replaying.stays_sparing(
-        layout,
-        work.start,
-        changes_in(steps),
-        changes,
-        change,
-        work.needs,
-        job,
-        work.capacity,
-        policy.favorites,
-        policy.ties_only,
-      )
-      places.push(change.place)
-      changes.push(change)
-    }
-
+    step = machine.prepare_next_job(work, policy, steps)
     proof if policy.puts_furthest_first() {
-      fewest.after_job(
-        work,
-        policy.favorites,
-        job,
-        machine.place_of,
-        loads_in(steps) + changes.size,
-      )
+      loads = loads_in(steps) + step.changes.size
+      fewest.after_job(work, policy.favorites, job, machine.place_of, loads)
     }
 
-    machine.finish(work, policy, job, places, ahead.next[job])
-    steps.push(Step { changes, places })
+    machine.finish(work, policy, job, step.places, ahead.next[job])
+    steps.push(step)
   }
 
-  proof count_same(
-    policy.favorites.keys(),
-    thing => machine.place_of.has(thing),
-    thing => is_on(work.start, changes_in(steps), work.capacity, thing),
-  )
-  proof if policy.puts_furthest_first() {
-    rivals.leave_no_more(work.start, steps, work.needs, work.capacity, policy.favorites)
-  }
-
+  proof day_ends_well(machine, work, policy, steps)
   Run { steps, favorites_left: policy.favorites.keys().count(thing => machine.place_of.has(thing)) }
 }
 
@@ -214,6 +137,38 @@ fn Machine.new<Thing: Key + Copy + Owned>(
   Machine { capacity: work.capacity, layout: work.start, place_of, ranking }
 }
 
+// Loads whatever is missing for the job that comes after these steps, and returns that job's step.
+fn Machine.prepare_next_job<Thing: Key + Copy + Owned>(
+  edit self,
+  work: Work<Thing>,
+  policy: Policy<Thing>,
+  steps: [Step<Thing>],
+) -> Step<Thing> {
+  proved require steps.size < work.needs.size and @is_on_course(work, policy, steps, [])
+  claim @is_on_course(work, policy, steps, result.changes)
+  claim @holds(work.needs[steps.size], result.places)
+
+  job = steps.size
+  var changes = List<Change<Thing>>(), places = List<Size>()
+  places.reserve(work.needs[job].size)
+  for at, thing in work.needs[job] {
+    invariant @is_on_course(work, policy, steps, changes) and @holds(work.needs[job][..at], places)
+
+    if @place_of.get(thing) is some(place) {
+      places.push(place)
+      continue
+    }
+
+    spec before = self
+    change = @load(work, policy, job, thing)
+    proof load_stays_on_course(before, self, work, policy, steps, changes, change)
+    places.push(change.place)
+    changes.push(change)
+  }
+
+  Step { changes, places }
+}
+
 // Loads one of a job's needs that's missing.
 fn Machine.load<Thing: Key + Copy + Owned>(
   edit self,
@@ -225,26 +180,8 @@ fn Machine.load<Thing: Key + Copy + Owned>(
   proved require job < work.needs.size and @is_at(work, policy, job)
   proved require work.needs[job].has(thing) and not @place_of.has(thing)
   claim @is_at(work, policy, job)
-  claim if policy.puts_furthest_first() {
-    is_best_swap(work, policy.favorites, job, old @place_of, @place_of, result)
-  }
-
-  claim result.place < @capacity and result.remove == held_in(old @layout, result.place)
-  claim is_sparing(
-    old @layout,
-    [],
-    result,
-    work.needs,
-    job,
-    work.capacity,
-    policy.favorites,
-    policy.ties_only,
-  )
+  claim @is_after_good_change(old self, work, policy, job, result)
   claim result.load == thing and @place_of.get(thing) == result.place
-  claim every other: Size {
-    other == result.place or held_in(@layout, other) == held_in(old @layout, other)
-  }
-
   claim every other in work.needs[job] {
     if (old @place_of).get(other) is some(place) { @place_of.get(other) == place }
   }
@@ -322,8 +259,7 @@ fn Machine.finish(
   next: [Size],
 ) {
   proved require are_next_needs(work.needs, job, next) and @is_at(work, policy, job)
-  proved require places.size == next.size
-  proved require every i, thing in work.needs[job] { @place_of.get(thing) == places[i] }
+  proved require @holds(work.needs[job], places)
   claim @is_at(work, policy, job + 1)
   claim identical(@layout, old @layout) and identical(@place_of, old @place_of)
 
@@ -342,6 +278,58 @@ fn Machine.finish(
 
 // Whether what's needed furthest ahead always goes first, which is what makes the fewest loads.
 spec fn Policy.puts_furthest_first(self) -> Bool { @ties_only or @favorites.is_empty() }
+
+// Whether each of these steps gave up what the policy says goes first.
+spec fn Policy.is_kept_by(self, work: Work<Thing>, steps: [Step<Thing>]) -> Bool {
+  is_sparing_all_day(work.start, steps, work.needs, work.capacity, @favorites, @ties_only)
+}
+
+// Whether the machine shows where these steps lead, followed by some of the next job's changes.
+// Those changes have to keep the policy, and if that puts the furthest first, no rival is ahead.
+spec fn Machine.is_on_course<Thing: Key + Copy>(
+  self,
+  work: Work<Thing>,
+  policy: Policy<Thing>,
+  steps: [Step<Thing>],
+  changes: [Change<Thing>],
+) -> Bool {
+  job = steps.size
+  done = changes_in(steps)
+  Policy { favorites, ties_only } = policy
+  job <= work.needs.size
+    and @is_at(work, policy, job)
+    and @is_reached_by(work.start, done + changes)
+    and are_sparing(work.start, done, changes, work.needs, job, work.capacity, favorites, ties_only)
+    and if policy.puts_furthest_first() {
+      is_unbeaten(work, favorites, job, @place_of, loads_in(steps) + changes.size)
+    }
+}
+
+// Whether just this change has been made since `before`, and it gave up what was first to go.
+spec fn Machine.is_after_good_change(
+  self,
+  before: Machine<Thing>,
+  work: Work<Thing>,
+  policy: Policy<Thing>,
+  job: Size,
+  change: Change<Thing>,
+) -> Bool {
+  Policy { favorites, ties_only } = policy
+  change.place < @capacity
+    and change.remove == held_in(before.layout, change.place)
+    and held_in(@layout, change.place) == change.load
+    and (every other: Size {
+      other == change.place or held_in(@layout, other) == held_in(before.layout, other)
+    })
+    and is_sparing(before.layout, [], change, work.needs, job, work.capacity, favorites, ties_only)
+    and if policy.puts_furthest_first() {
+      is_best_swap(work, favorites, job, before.place_of, @place_of, change)
+    }
+}
+
+spec fn Machine.holds(self, things: [Thing], places: [Size]) -> Bool {
+  places.size == things.size and every i, thing in things { @place_of.get(thing) == places[i] }
+}
 
 // Whether the layout is what these changes lead to, and they can all be made.
 spec fn Machine.is_reached_by(self, start: [Thing?], changes: [Change<Thing>]) -> Bool {
@@ -462,5 +450,63 @@ proof fn choice_is_sparing<Thing: Key + Copy>(
 
   if change.remove is some(removed) and machine.place_of.get(removed) is some(first) {
     prove held_after(machine.layout, [], first) == removed
+  }
+}
+
+proof fn load_stays_on_course<Thing: Key + Copy>(
+  before: Machine<Thing>,
+  after: Machine<Thing>,
+  work: Work<Thing>,
+  policy: Policy<Thing>,
+  steps: [Step<Thing>],
+  changes: [Change<Thing>],
+  change: Change<Thing>,
+) {
+  require before.is_on_course(work, policy, steps, changes), after.is_at(work, policy, steps.size)
+  require after.is_after_good_change(before, work, policy, steps.size, change)
+  claim after.is_on_course(work, policy, steps, changes + [change])
+
+  Policy { favorites, ties_only } = policy
+  job = steps.size
+  if policy.puts_furthest_first() {
+    loads = loads_in(steps) + changes.size
+    fewest.after_swap(work, favorites, job, before.place_of, loads, after.place_of, change)
+  }
+
+  replaying.stays_sparing(
+    before.layout,
+    work.start,
+    changes_in(steps),
+    changes,
+    change,
+    work.needs,
+    job,
+    work.capacity,
+    favorites,
+    ties_only,
+  )
+}
+
+// After the last job, the machine shows which favorites are on, and no rival does better.
+proof fn day_ends_well<Thing: Key + Copy>(
+  machine: Machine<Thing>,
+  work: Work<Thing>,
+  policy: Policy<Thing>,
+  steps: [Step<Thing>],
+) {
+  require steps.size == work.needs.size, machine.is_on_course(work, policy, steps, [])
+  claim policy.favorites.keys().count(thing => machine.place_of.has(thing))
+    == favorites_left(work.start, steps, work.capacity, policy.favorites)
+  claim if policy.puts_furthest_first() {
+    leaves_the_most(work.start, steps, work.needs, work.capacity, policy.favorites)
+  }
+
+  count_same(
+    policy.favorites.keys(),
+    thing => machine.place_of.has(thing),
+    thing => is_on(work.start, changes_in(steps), work.capacity, thing),
+  )
+  if policy.puts_furthest_first() {
+    rivals.leave_no_more(work.start, steps, work.needs, work.capacity, policy.favorites)
   }
 }
