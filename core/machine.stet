@@ -138,7 +138,8 @@ fn Machine.new<Thing: Key + Copy + Owned>(
 }
 
 // Loads whatever is missing for the job that comes after these steps, and returns that job's step.
-fn Machine.prepare_next_job<Thing: Key + Copy + Owned>(
+// It's inline because a call for each job makes a plan of many small jobs a few percent slower.
+inline fn Machine.prepare_next_job<Thing: Key + Copy + Owned>(
   edit self,
   work: Work<Thing>,
   policy: Policy<Thing>,
@@ -149,10 +150,11 @@ fn Machine.prepare_next_job<Thing: Key + Copy + Owned>(
   claim @holds(work.needs[steps.size], result.places)
 
   job = steps.size
+  things = work.needs[job]
   var changes = List<Change<Thing>>(), places = List<Size>()
-  places.reserve(work.needs[job].size)
-  for at, thing in work.needs[job] {
-    invariant @is_on_course(work, policy, steps, changes) and @holds(work.needs[job][..at], places)
+  places.reserve(things.size)
+  for at, thing in things {
+    invariant @is_on_course(work, policy, steps, changes) and @holds(things[..at], places)
 
     if @place_of.get(thing) is some(place) {
       places.push(place)
@@ -232,8 +234,8 @@ fn Machine.choose_place(edit self, policy: Policy<Thing>, job: Size) -> Size {
   while @full_below < @layout.size and @layout[@full_below] is not none { @full_below += 1 }
   if @full_below < @capacity { return @full_below }
 
-  match (@ranking.furthest(is_favorite: true), @ranking.furthest(is_favorite: false)) {
-    (some(favorite), some(other)) => {
+  match (@ranking.furthest(is_favorite: false), @ranking.furthest(is_favorite: true)) {
+    (some(other), some(favorite)) => {
       favorite_goes = policy.gives_up_favorite(@ranking.due[favorite], @ranking.due[other], job)
       if favorite_goes { favorite } else { other }
     }
