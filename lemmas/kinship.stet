@@ -7,7 +7,7 @@ import ../rules/families { are_family, each_fits, names_families, things_of }
 import ../rules/loads { Rival, is_enough, is_rival, rival_loads }
 import ../rules/needs { all_things }
 import ./counting { count_within }
-import ./ranges { are_all_below }
+import ./ranges { are_all_below, are_below }
 import ./tables { is_allowed }
 
 // Whether no job has a lower number than one that has to run before it.
@@ -124,17 +124,25 @@ pub proof fn make_a_good_order<Thing: Key + Copy + Owned>(
 
   claim every numbers: List<Size> {
     if is_neat(numbers, work, conditions) {
-      is_allowed(order, conditions.earlier, conditions.deadline)
-        and is_enough(
-          all_things(work.needs).size(),
-          order.map(job => work.needs[job]),
-          work.capacity,
-          work.start,
-        )
+      is_allowed(order, conditions.earlier, conditions.deadline) and can_load_each_once(work, order)
     }
   } by {
     load_nothing_twice(work, order, numbers)
   }
+}
+
+// Whether a load for each different thing is enough to run the jobs in this order.
+pub spec fn can_load_each_once<Thing: Key + Copy + Owned>(
+  work: Work<Thing>,
+  order: [Size],
+) -> Bool {
+  are_below(order, work.needs.size)
+    and is_enough(
+      all_things(work.needs).size(),
+      order.map(job => work.needs[job]),
+      work.capacity,
+      work.start,
+    )
 }
 
 // One way to run such an order is to hold all of a family's things while it runs.
@@ -145,12 +153,7 @@ proof fn load_nothing_twice<Thing: Key + Copy + Owned>(
 ) {
   require names_families(numbers, work.needs), each_fits(numbers, work.needs, work.capacity)
   require keeps_together(order, numbers)
-  claim is_enough(
-    all_things(work.needs).size(),
-    order.map(job => work.needs[job]),
-    work.capacity,
-    work.start,
-  )
+  claim can_load_each_once(work, order)
 
   rival = Rival { held: order.map(job => things_of(numbers, work.needs, numbers[job]).keys()) }
   things = all_things(work.needs).keys()

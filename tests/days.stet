@@ -18,7 +18,7 @@ pub fn Day.schedule(self) -> Schedule<Thing> {
 
 // Plans the jobs in this order, whatever the conditions.
 pub fn Day.plan(self, order: [Size]) -> Plan<Thing> {
-  athand.plan(order, job => @jobs[job], @capacity, @loaded, @favorites)
+  athand.plan(order.map(job => @jobs[job]), job => job, @capacity, @loaded, @favorites)
 }
 
 pub fn Day.listed(self) -> List<Size> { List.filled_by(@jobs.size, job => Size(job)) }
