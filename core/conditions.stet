@@ -23,8 +23,8 @@ pub type Conditions {
 
 pub fn Conditions.new(job_count: Size, befores: [Before], rushes: [Rush]) -> Conditions
     fails Conflict {
-  claim succeeds == can_be_kept(job_count, befores, rushes)
   claim if fails conflict { is_the_conflict(conflict, job_count, befores, rushes) }
+  claim succeeds == can_be_kept(job_count, befores, rushes)
   claim if succeeds { result.earlier.size == job_count }
   claim if succeeds {
     lists_befores(result.earlier, befores) and lists_rushes(result.deadline, rushes)

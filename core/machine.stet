@@ -216,6 +216,8 @@ fn Machine.load<Thing: Key + Copy + Owned>(
     @place_of[removed] = first  // It was only a spare. Those are rare, so this saves a lookup.
   }
 
+  // Nothing else is now recorded in this place, and the other places haven't changed.
+  prove every other, at in @place_of { at != place and held_in(@layout, at) == other }
   @place_of[thing] = place
   Change { place, remove, load: thing }
 }
