@@ -105,6 +105,7 @@ fn most_urgent_first(earlier: [List<Size>], deadline: [Size]) -> List<Size> fail
 
   var urgent = Walk.new(deadline.size)
   for within, jobs in by_deadline(deadline) {
+    // The order so far fits in its turns, meets its deadlines, and has only jobs that are due.
     invariant urgent.is_valid(earlier, []) and urgent.order.size <= within
     invariant every turn, job in urgent.order {
       turn < deadline[job] and tables.is_due(job, within, earlier, deadline)

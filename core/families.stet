@@ -100,6 +100,7 @@ fn take_turns(earlier: [List<Size>]) -> List<Size>? {
 
   var turn_of = List.filled(earlier.size, Size(0))
   for turn, family in families.order {
+    // The walk has each family once, so no turn is overwritten.
     invariant turn_of.size == earlier.size
       and every done in 0..turn { turn_of[families.order[done]] == done }
 

@@ -88,6 +88,7 @@ fn run_once<Thing: Key + Copy + Owned>(work: Work<Thing>, policy: Policy<Thing>)
   var machine = Machine.new(work, policy, ahead.first), steps = List<Step<Thing>>()
   proof fewest.at_start(work, policy.favorites, machine.place_of)
   for job in 0..work.needs.size {
+    // The machine shows where the steps so far lead, and those keep each of the claims above.
     invariant steps.size == job and machine.is_on_course(work, policy, steps, [])
     invariant serves_each_job(work.start, steps, work.needs[..job])
     invariant policy.is_kept_by(work, steps)
@@ -154,6 +155,7 @@ inline fn Machine.prepare_next_job<Thing: Key + Copy + Owned>(
   var changes = List<Change<Thing>>(), places = List<Size>()
   places.reserve(things.size)
   for at, thing in things {
+    // Each load keeps the machine on course, and the job's earlier needs stay where they are.
     invariant @is_on_course(work, policy, steps, changes) and @holds(things[..at], places)
 
     if @place_of.get(thing) is some(place) {

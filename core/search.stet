@@ -51,6 +51,7 @@ fn advance(edit order: [Size]) -> Bool {
 pub fn settle(jobs: Numbered, conditions: Conditions, start: [Size]) -> List<Size>? {
   proved require conditions.earlier.size == jobs.needs.size and jobs.needs.size <= most_to_settle
   proved require could_be_order(start, jobs.needs.size)
+  claim if result is some(order) { could_be_order(order, jobs.needs.size) }
 
   var day = Stretch.whole_day(jobs, conditions, start)
   var order = day.as_given(), fewest = try day.loads(order), trial = copy order
