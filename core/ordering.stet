@@ -10,8 +10,8 @@ import ../lemmas/ranges { are_below }
 import ../lemmas/rivals
 import ../lemmas/tables { is_allowed }
 import ../rules/loads { is_fewest }
-import ../rules/plans { is_workable, loads_in }
 import ../rules/orders { as_listed }
+import ../rules/plans { is_workable, loads_in }
 import ./conditions { Conditions }
 import ./draft
 import ./families
@@ -38,7 +38,7 @@ pub fn choose<Thing: Key + Copy + Owned>(
   claim result.listed_loads == loads_in(machine.run(work, []))
   claim keeps_the_rule_for_families(loads_in(result.plain_plan.steps), work, conditions)
 
-  // No later order is taken if it's worse, so what's proved of the families' order still holds.
+  // Every list gets the families' order first. No worse order replaces it, so its rule still holds.
   var best = Choice.new(work, conditions)
   best.consider_families(work, conditions)
 
@@ -51,7 +51,7 @@ pub fn choose<Thing: Key + Copy + Owned>(
     return best
   }
 
-  // Drafts start from nothing. The polish only makes local changes, so it starts from their best.
+  // Drafts start from nothing. The polish only makes local changes, so it comes after them.
   best.consider_drafts(jobs, work, conditions)
   best.consider(polish.order(jobs, conditions, best.order), work, conditions)
 
